@@ -1,0 +1,88 @@
+// Exact geometry on whole numbers of any size, so that no answer depends on rounding.
+import big { Integer }
+
+pub data Point { x: Integer, y: Integer }
+
+pub fn Point.of(x: Int, y: Int) -> Point {
+  Point { x: Integer.from_int(x), y: Integer.from_int(y) }
+}
+
+// Orders points from west to east, and then from south to north. The points of any one straight
+// line come in their order along it.
+pub fn Point.is_before(self, other: Point) -> Bool {
+  claim result
+    == (@x.value() < other.x.value()
+      or (@x.value() == other.x.value() and @y.value() < other.y.value()))
+
+  by_x = @x.compare(other.x)
+  by_x < 0 or (by_x == 0 and @y.compare(other.y) < 0)
+}
+
+// Returns twice the area of the triangle, which is negative if its corners run clockwise.
+pub fn doubled_area(a: Point, b: Point, c: Point) -> Integer {
+  claim result.value() == shoelace(a, b, c)
+
+  b.x.sub(a.x).mul(c.y.sub(a.y)).sub(b.y.sub(a.y).mul(c.x.sub(a.x)))
+}
+
+// Returns twice the area that an edge adds to a ring that runs counterclockwise.
+pub fn doubled_area_under(from: Point, to: Point) -> Integer {
+  from.x.sub(to.x).mul(from.y.add(to.y))
+}
+
+pub type Side = left | on | right
+
+// Says where a point is, for someone who stands at `from` and looks toward `to`.
+pub fn side_of(from: Point, to: Point, point: Point) -> Side {
+  claim (result == :left) == (shoelace(from, to, point) > 0)
+  claim (result == :right) == (shoelace(from, to, point) < 0)
+
+  sign = doubled_area(from, to, point).sign()
+  if sign > 0 { :left } else if sign < 0 { :right } else { :on }
+}
+
+// The textbook's formula for twice a triangle's signed area.
+spec fn shoelace(a: Point, b: Point, c: Point) -> Int {
+  a.x.value() * (b.y.value() - c.y.value())
+    + b.x.value() * (c.y.value() - a.y.value())
+    + c.x.value() * (a.y.value() - b.y.value())
+}
+
+// The points where dx * y - dy * x == offset. The direction (dx, dy) is in lowest terms and leads
+// to later points, so each line has just one spelling, and can be a Map's key.
+pub data Line { dx: Integer, dy: Integer, offset: Integer }
+
+pub fn Line.through(from: Point, to: Point) -> Line {
+  require from.is_before(to)
+
+  run = to.x.sub(from.x)
+  rise = to.y.sub(from.y)
+  divisor = run.magnitude.gcd(rise.magnitude).to_integer()
+  dx = divide(run, divisor).quotient
+  dy = divide(rise, divisor).quotient
+  Line { dx, dy, offset: dx.mul(from.y).sub(dy.mul(from.x)) }
+}
+
+// Where two edges cross. If that's between whole numbers, `near` is less than a unit from it.
+pub data Crossing { near: Point, is_exact: Bool }
+
+// Returns where the edge from a to b crosses the one from c to d. Edges that only touch, or that
+// run along one line, don't cross.
+pub fn crossing(a: Point, b: Point, c: Point, d: Point) -> Crossing? {
+  at_a = doubled_area(c, d, a)
+  at_b = doubled_area(c, d, b)
+  if at_a.sign() * at_b.sign() >= 0 { return none }
+  if doubled_area(a, b, c).sign() * doubled_area(a, b, d).sign() >= 0 { return none }
+
+  whole = at_a.sub(at_b)
+  x = divide(b.x.mul(at_a).sub(a.x.mul(at_b)), whole)
+  y = divide(b.y.mul(at_a).sub(a.y.mul(at_b)), whole)
+  Crossing {
+    near: Point { x: x.quotient, y: y.quotient },
+    is_exact: x.remainder.is_zero() and y.remainder.is_zero(),
+  }
+}
+
+fn divide(dividend: Integer, divisor: Integer) -> big.Division {
+  dividend.div_rem_truncated(divisor) else panic("the divisor isn't zero")
+}

@@ -1,0 +1,108 @@
+// The districts' outlines as they were drawn, with every corner at a whole-number point.
+import big { Integer }
+import ./geometry { Point }
+
+// A district is known by its position in `Outlines.names`, and a corner by its position in
+// `Outlines.points`.
+pub type District = Size
+pub type Corner = Size
+
+// A closed loop, which may run either way round. Its last corner repeats its first.
+pub data Ring { district: District, is_hole: Bool, corners: List<Corner> }
+
+pub data Outlines {
+  names: List<Text>,    // in order, so that no result depends on the order of the input
+  points: List<Point>,  // distinct, and in the order of `Point.is_before`
+  rings: List<Ring>,
+  scale: Scale,
+}
+
+// A point's coordinates are those of the input, with the decimal point moved `places` to the right.
+pub data Scale { places: Size }
+
+// Converts back to the input's unit. This rounds once, so the result doesn't depend on `places`.
+pub fn Scale.length(self, scaled: Integer) -> F64 { to_float(scaled, power_of_ten(@places)) }
+
+pub fn Scale.area(self, doubled: Integer) -> F64 {
+  to_float(doubled, power_of_ten(2 * @places).mul_int(2))
+}
+
+fn to_float(dividend: Integer, divisor: Integer) -> F64 {
+  dividend.divide_to_float(divisor) else panic("a coordinate's digits are limited as it's read")
+}
+
+fn power_of_ten(exponent: Size) -> Integer { Integer.from_int(10).pow(exponent) }
+
+// The number digits * 10^exponent. `digits` has no zero at its end, and 0 has the exponent 0, so
+// equal numbers are `==`.
+pub data Number { digits: Integer, exponent: Int }
+
+fn Number.scaled(self, scale: Scale) -> Integer {
+  @digits.mul(power_of_ten(@exponent + scale.places))
+}
+
+// Collects outlines. Until `finish`, districts and corners are numbered in the order they came.
+pub type Builder {
+  districts: Map<Text, District> = Map(),
+  corners: Map<(Number, Number), Corner> = Map(),
+  rings: List<Ring> = [],
+}
+
+pub fn Builder.new() -> Builder { Builder {} }
+
+pub fn Builder.district(edit self, name: Str) -> District {
+  next = @districts.size
+  @districts.get_or_insert(name, next)
+}
+
+pub fn Builder.corner(edit self, x: Number, y: Number) -> Corner {
+  next = @corners.size
+  @corners.get_or_insert((x, y), next)
+}
+
+pub fn Builder.add_ring(edit self, take ring: Ring) { @rings.push(ring) }
+
+pub fn Builder.finish(take self) -> Outlines {
+  var places = 0
+  for (x, y), _ in @corners { places = max(places, max(-x.exponent, -y.exponent)) }
+  scale = Scale { places }
+
+  var points =
+    @corners.map(((x, y), was) => (Point { x: x.scaled(scale), y: y.scaled(scale) }, was))
+  points.sort_with((a, b) => a.0.is_before(b.0))
+  var names = @districts.map((name, was) => ((sort_key(name), copy name), was))
+  names.sort()
+
+  new_corner = new_positions(points)
+  new_district = new_positions(names)
+  var rings = take @rings
+  for edit ring in rings {
+    ring.district = new_district[ring.district]
+    for edit corner in ring.corners { corner = new_corner[corner] }
+  }
+
+  Outlines {
+    names: names.map(name => name.0.1),
+    points: points.map(point => point.0),
+    rings,
+    scale,
+  }
+}
+
+// Takes sorted items, each with its old position, and returns where each old position is now.
+fn new_positions<T>(items: [(T, Size)]) -> List<Size> {
+  var positions = List<Size>.filled(items.size, 0)
+  for position, item in items { positions[item.1] = position }
+  positions
+}
+
+// Puts each run of digits after its length, so that "Ward 2" sorts before "Ward 10".
+fn sort_key(name: Str) -> List<u8> {
+  var key = List<u8>()
+  for run in name.bytes.chunks_by(byte => byte.is_digit()) {
+    if run[0].is_digit() { key.extend(run.size.zero_pad(10)) }
+    key.extend(run.lower_ascii())
+  }
+
+  key
+}

@@ -10,6 +10,11 @@ pub data Sides { left: District?, right: District? }
 // A straight piece of border that can't be made longer without changing its sides.
 pub data Stretch { from: Corner, to: Corner, sides: Sides }
 
+// Returns one of the districts beside it.
+pub fn Stretch.district(self) -> District {
+  @sides.left else @sides.right else panic("a stretch has a district on some side")
+}
+
 // Two districts cover the same land. If they're the same district, its outline covers some land
 // twice, crosses itself or has a hole outside it.
 pub data Overlap { near: Point, first: District, second: District }

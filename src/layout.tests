@@ -1,0 +1,65 @@
+import ./geojson
+import ./samples { box, map_json }
+
+fn lay_out(shapes: [Text]) -> Layout { of(geojson.read(map_json(shapes), "name")) }
+
+// Lists each region but the outside, with its area, as in "A 4, gap 0.5".
+fn regions(shapes: [Text]) -> Text {
+  map = geojson.read(map_json(shapes), "name")
+  of(map).regions[1..]
+    .map(region => {
+      name = if region.district is some(district) { copy map.names[district] } else { "gap" }
+      "{name} {map.scale.area(region.doubled_area)}"
+    })
+    .join(", ")
+}
+
+test "a region that the sweep meets twice is still one" {
+  expect regions(["A: 0,0 3,0 3,3 0,3 0,2 2,2 2,1 0,1"]) == "A 7"
+}
+
+test "parts of a district are one region if they share a border, and two if they only touch" {
+  expect regions(["A: {box(0, 0, 2, 2)}", "A: {box(2, 1, 3, 5)}"]) == "A 8"
+  expect regions(["A: {box(0, 0, 2, 2)}", "A: {box(2, 2, 3, 5)}"]) == "A 4, A 3"
+}
+
+test "a hole is a gap, apart from what fills it" {
+  expect regions(["A: {box(0, 0, 5, 5)} / {box(1, 1, 4, 4)}", "B: 2,2 3,2 2,3"])
+    == "A 16, gap 8.5, B 0.5"
+}
+
+test "tips that touch the middle of an edge close a gap, and split that edge" {
+  shapes: List<Text> = ["A: {box(0, 0, 8, 1)}", "B: 2,1 4,3 6,1 7,4 1,4"]
+  expect regions(shapes) == "A 8, B 11, gap 4"
+  expect lay_out(shapes).borders.size == 11
+}
+
+test "the wedges of a pinwheel may have their edges in line" {
+  expect regions(["A: 0,0 2,0 2,2", "A: 0,0 0,2 -2,2", "A: 0,0 -2,0 -2,-2", "A: 0,0 0,-2 2,-2"])
+    == "A 2, A 2, A 2, A 2"
+  expect regions(["A: 0,0 2,0 1,2", "A: 0,0 -1,2 -2,0", "A: 0,0 -1,-2 1,-2"]) == "A 2, A 2, A 2"
+}
+
+test "districts that overlap are refused" {
+  other = each(
+    box(2, 2, 6, 6),            // The edges cross.
+    "2,2 4,2 6,2 6,6 2,6 2,4",  // They cross at corners.
+    "-1,1 5,2 -1,2",            // They cross between whole numbers.
+    box(1, 1, 2, 2),            // It's inside, with no hole cut for it.
+    "0,2 2,0 4,2 2,4",          // The same, and its corners are on the edges.
+    box(-1, -1, 5, 5),
+  )
+  expect lay_out(["A: {box(0, 0, 4, 4)}", "B: {other}"]) fails Overlap { first: 0, second: 1, .. }
+}
+
+test "an outline that crosses itself, or has a hole outside it, is refused" {
+  outline = each(
+    "0,0 2,2 2,0 0,2",
+    "0,0 1,1 3,3 3,-1 1,1 0,2",
+    "{box(0, 0, 4, 4)} / {box(5, 5, 6, 6)}",
+    "{box(0, 0, 9, 9)} / {box(1, 1, 8, 8)} / {box(2, 2, 3, 3)}",
+  )
+  expect lay_out(["A: {outline}"]) fails Overlap { first: 0, second: 0, .. }
+}
+
+test "a map with no districts has only the outside" { expect regions([]) == "" }

@@ -1,4 +1,5 @@
 import ./geojson
+import ./mosaic { Mosaic, random_mosaic }
 import ./samples { box, map_json }
 
 fn lay_out(shapes: [Text]) -> Layout { of(geojson.read(map_json(shapes), "name")) }
@@ -63,3 +64,28 @@ test "an outline that crosses itself, or has a hole outside it, is refused" {
 }
 
 test "a map with no districts has only the outside" { expect regions([]) == "" }
+
+test "a mosaic's regions are the model's pieces and gaps" (seed: u64, drawing: u64) {
+  model = random_mosaic(seed)
+  var expected = List<Text>()
+  for name in model.names() {
+    for piece in model.pieces(tile => tile.owner == name) {
+      expected.push("{name} {model.area(piece)}")
+    }
+  }
+
+  for gap in model.pieces(tile => tile.owner is none)[1..] {
+    expected.push("gap {model.area(gap)}")
+  }
+
+  found = regions(model.drawn(drawing)).split_text(", ").filter(region => not region.is_empty())
+  expect found.sorted().join(", ") == expected.sorted().join(", ")
+}
+
+test "a mosaic with one shape too many is refused" (seed: u64, drawing: u64) {
+  model = random_mosaic(seed)
+  for misfit in model.misfits.first_items(4) {
+    crowded = Mosaic { ..model, shapes: model.shapes + [misfit] }
+    expect lay_out(crowded.drawn(drawing)) fails Overlap { .. }
+  }
+}

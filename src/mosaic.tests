@@ -188,3 +188,8 @@ pub fn Mosaic.area(self, piece: Set<Size>) -> Int {
 }
 
 pub fn Mosaic.names(self) -> List<Text> { Set.of(@shapes.map(shape => shape.name)).keys().sorted() }
+
+pub fn Mosaic.distance(self, a: Spot, b: Spot) -> F64 {
+  (dx, dy) = @slanted((b.0 - a.0, b.1 - a.1))
+  F64(dx * dx + dy * dy).sqrt()
+}

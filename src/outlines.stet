@@ -27,6 +27,8 @@ pub fn Scale.area(self, doubled: Integer) -> F64 {
   to_float(doubled, power_of_ten(2 * @places).mul_int(2))
 }
 
+pub fn Scale.place(self, point: Point) -> Text { "({@length(point.x)}, {@length(point.y)})" }
+
 fn to_float(dividend: Integer, divisor: Integer) -> F64 {
   dividend.divide_to_float(divisor) else panic("a coordinate's digits are limited as it's read")
 }

@@ -1,0 +1,50 @@
+// Tells the districts that share a border from those that only touch at points.
+import ./layout { Border, Layout }
+import ./outlines { Corner, District, Outlines }
+
+// Two districts, with the lower number first.
+pub type Pair = (District, District)
+
+pub fn pair_of(a: District, b: District) -> Pair { (min(a, b), max(a, b)) }
+
+// Returns each pair of neighbors, with the length of all the border between them.
+pub fn neighbors(map: Outlines, plan: Layout) -> Map<Pair, F64> {
+  var lengths = Map<Pair, F64>()
+  for border in plan.borders {
+    left = plan.regions[border.left].district else continue
+    right = plan.regions[border.right].district else continue
+    lengths.get_or_insert(pair_of(left, right), 0.0) += length(map, border)
+  }
+
+  lengths
+}
+
+fn length(map: Outlines, border: Border) -> F64 {
+  (from, to) = (map.points[border.from], map.points[border.to])
+  map.scale.length(to.x.sub(from.x)).hypot(map.scale.length(to.y.sub(from.y)))
+}
+
+// Returns each pair that touches without being neighbors, with the first point where it does.
+pub fn corner_contacts(plan: Layout, neighbors: Map<Pair, F64>) -> Map<Pair, Corner> {
+  // Each region at a corner is on the left of a border that leaves it, or the right of one that
+  // arrives.
+  var visits = List<(Corner, District)>()
+  for border in plan.borders {
+    if plan.regions[border.left].district is some(left) { visits.push((border.from, left)) }
+    if plan.regions[border.right].district is some(right) { visits.push((border.to, right)) }
+  }
+
+  visits.sort()
+  visits.dedup()
+  var contacts = Map<Pair, Corner>()
+  for meeting in visits.chunks_by(visit => visit.0) {
+    for i, (corner, first) in meeting {
+      for (_, second) in meeting[i + 1..] {
+        pair = (first, second)
+        if not neighbors.has(pair) and not contacts.has(pair) { contacts[pair] = corner }
+      }
+    }
+  }
+
+  contacts
+}

@@ -1,0 +1,84 @@
+// These tests run the real main on a simulated machine.
+import server/scenarios { CommandResult, run_command }
+import ./mosaic { random_mosaic }
+import ./samples { box, map_json }
+
+// Runs a test's commands on a machine that has these shapes in the file `in`.
+fn with_map(shapes: [Text], scene: fn()) {
+  scenarios.run(main, autostart: false, files: [("in", map_json(shapes))], scene)
+}
+
+fn refusal(message: Str) -> CommandResult {
+  CommandResult { exit_code: 2, stderr: "borders: {message}\n" }
+}
+
+fn town() -> List<Text> {
+  [
+    "North: {box(0, 2, 6, 4)}",
+    "West: {box(0, 0, 2, 2)}",
+    "East: 2,0 6,0 6,2 2,2",
+    "Spit: 6,4 8,5 7,6",
+  ]
+}
+
+test "the report on a small town" with scenarios {
+  with_map(town(), () => {
+    expect run_command("in") == CommandResult {
+      stdout: """
+        4 districts, 3 pairs of neighbors
+
+        Neighbors, with the length of each shared border:
+          East   North (4), West (2)
+          North  East (4), West (2)
+          Spit   none
+          West   East (2), North (2)
+
+        Touching only at corners:
+          North and Spit  at (6, 4)
+
+        """,
+    }
+
+    expect run_command("-", input: map_json(town())) == run_command("in")
+  })
+}
+
+test "extra corners and the order of the outlines change nothing" (seed: u64) with scenarios {
+  model = random_mosaic(seed)
+  with_map(model.drawn(1), () => {
+    first = run_command("in")
+    expect first.exit_code == 0
+    expect run_command("-", input: map_json(model.drawn(2))) == first
+  })
+}
+
+test "a map that can't be trusted is refused" with scenarios {
+  with_map(town(), () => {
+    expect run_command("missing") == refusal(`"missing": no such file or folder`)
+    expect run_command("in --name code") == refusal(
+      `"features[0].properties.code": must name the district, or choose another property with --name`
+    )
+    expect run_command("-", input: map_json(["A: 0,0 4,0 0,4", "B: 1,1 1.5,1 1,1.5"]))
+      == refusal("A and B overlap near (1, 1)")
+    expect run_command("-", input: map_json(["A: 0,0 2,2 2,0 0,2"]))
+      == refusal("A overlaps itself, or has a hole outside it, near (0, 0)")
+    expect run_command("-", input: map_json(["A: 0,0 1,1 2,2"])) == refusal("A has no area")
+  })
+}
+
+test "a damaged file is answered or refused" (position: u16, new_byte: u8?) with scenarios {
+  var input = copy map_json(town()).bytes
+  index = Int(position) % input.size
+  if new_byte is some(byte) { input[index] = byte } else { input.truncate(index) }
+  with_map([], () => {
+    scenarios.write_file("in", input)
+    result = run_command("in")
+    expect result.exit_code == if result.stdout.is_empty() { 2 } else { 0 }
+  })
+}
+
+test "a name can't send control characters to the terminal" with scenarios {
+  with_map([`\u001b[2J\n: 0,0 1,0 0,1`], () => {
+    expect run_command("in").stdout.contains("\n  \u{fffd}[2J\u{fffd}  ")
+  })
+}

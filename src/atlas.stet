@@ -1,4 +1,5 @@
 // All that's worked out about one map.
+import ./coloring { Color }
 import ./contacts { Pair }
 import ./layout { Layout }
 import ./outlines { Corner, Outlines }
@@ -9,6 +10,7 @@ pub type Atlas {
   pub readonly plan: Layout,
   pub readonly neighbors: Map<Pair, F64>,
   pub readonly corner_contacts: Map<Pair, Corner>,
+  pub readonly colors: List<Color>,  // one for each district
 }
 
 // Why a map's outlines can't be trusted, in words for the user.
@@ -23,7 +25,8 @@ pub fn of(take map: Outlines) -> Atlas fails BadMap {
 
   neighbors = contacts.neighbors(map, plan)
   corner_contacts = contacts.corner_contacts(plan, neighbors)
-  Atlas { map, plan, neighbors, corner_contacts }
+  colors = coloring.color(map.names.size, neighbors.keys())
+  Atlas { map, plan, neighbors, corner_contacts, colors }
 }
 
 fn describe(overlap: Overlap, map: Outlines) -> Text {

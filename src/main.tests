@@ -25,13 +25,13 @@ test "the report on a small town" with scenarios {
   with_map(town(), () => {
     expect run_command("in") == CommandResult {
       stdout: """
-        4 districts, 3 pairs of neighbors
+        4 districts, 3 pairs of neighbors, 3 colors
 
         Neighbors, with the length of each shared border:
-          East   North (4), West (2)
-          North  East (4), West (2)
-          Spit   none
-          West   East (2), North (2)
+          East   color 1  North (4), West (2)
+          North  color 2  East (4), West (2)
+          Spit   color 1  none
+          West   color 3  East (2), North (2)
 
         Touching only at corners:
           North and Spit  at (6, 4)

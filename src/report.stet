@@ -15,7 +15,8 @@ pub fn text(found: Atlas) -> Text {
 fn summary(found: Atlas) -> Text {
   districts = found.map.names.size.with_noun("district", "districts")
   pairs = found.neighbors.size.with_noun("pair", "pairs")
-  "{districts}, {pairs} of neighbors\n"
+  colors = Set.of(found.colors).size.with_noun("color", "colors")
+  "{districts}, {pairs} of neighbors, {colors}\n"
 }
 
 // `format_table` also replaces any control character in a name.
@@ -36,7 +37,7 @@ fn neighbor_rows(found: Atlas) -> List<List<Text>> {
 
   List.filled_by(names.size, district => {
     neighbors = if lists[district].is_empty() { "none" } else { lists[district].join(", ") }
-    [copy names[district], neighbors]
+    [copy names[district], "color {found.colors[district] + 1}", neighbors]
   })
 }
 

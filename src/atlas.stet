@@ -1,7 +1,8 @@
 // All that's worked out about one map.
 import ./coloring { Color }
 import ./contacts { Pair }
-import ./layout { Layout }
+import ./enclaves { Surrounders }
+import ./layout { Layout, RegionId }
 import ./outlines { Corner, Outlines }
 import ./stretches { Overlap }
 
@@ -10,6 +11,8 @@ pub type Atlas {
   pub readonly plan: Layout,
   pub readonly neighbors: Map<Pair, F64>,
   pub readonly corner_contacts: Map<Pair, Corner>,
+  pub readonly pieces: List<List<RegionId>>,  // for each district, with its main piece first
+  pub readonly surrounders: Surrounders,
   pub readonly colors: List<Color>,  // one for each district
 }
 
@@ -18,15 +21,16 @@ pub data BadMap { reason: Text }
 
 pub fn of(take map: Outlines) -> Atlas fails BadMap {
   plan = layout.of(map) catch overlap { fail BadMap { reason: describe(overlap, map) } }
-  with_land = Set.of(plan.regions.filter_map(region => region.district))
+  pieces = layout.pieces(plan, map.names.size)
   for district, name in map.names {
-    if not with_land.has(district) { fail BadMap { reason: "{name} has no area" } }
+    if pieces[district].is_empty() { fail BadMap { reason: "{name} has no area" } }
   }
 
   neighbors = contacts.neighbors(map, plan)
   corner_contacts = contacts.corner_contacts(plan, neighbors)
+  surrounders = enclaves.find(plan, pieces)
   colors = coloring.color(map.names.size, neighbors.keys())
-  Atlas { map, plan, neighbors, corner_contacts, colors }
+  Atlas { map, plan, neighbors, corner_contacts, pieces, surrounders, colors }
 }
 
 fn describe(overlap: Overlap, map: Outlines) -> Text {

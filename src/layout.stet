@@ -152,3 +152,33 @@ fn Sweep.finish(take self, points: [Point]) -> Layout {
 
   Layout { regions, borders }
 }
+
+// Returns each district's regions, with the largest first.
+pub fn pieces(plan: Layout, district_count: Size) -> List<List<RegionId>> {
+  var lists = List.filled(district_count, List<RegionId>())
+  for id, region in plan.regions {
+    if region.district is some(district) { lists[district].push(id) }
+  }
+
+  for edit list in lists {
+    list.sort_with((a, b) => plan.regions[a].doubled_area.compare(plan.regions[b].doubled_area) > 0)
+  }
+
+  lists
+}
+
+// Returns the regions that share a border with each region.
+pub fn regions_beside(plan: Layout) -> List<List<RegionId>> {
+  var lists = List.filled(plan.regions.size, List<RegionId>())
+  for border in plan.borders {
+    lists[border.left].push(border.right)
+    lists[border.right].push(border.left)
+  }
+
+  for edit list in lists {
+    list.sort()
+    list.dedup()
+  }
+
+  lists
+}

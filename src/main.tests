@@ -36,10 +36,49 @@ test "the report on a small town" with scenarios {
         Touching only at corners:
           North and Spit  at (6, 4)
 
+        Surrounded by another district: none
+
+        Districts with detached pieces: none
+
+        Gaps that no district covers: none
+
         """,
     }
 
     expect run_command("-", input: map_json(town())) == run_command("in")
+  })
+}
+
+test "the report names enclaves, detached pieces and gaps" with scenarios {
+  shapes: List<Text> = [
+    "Moor: {box(0, 0, 9, 3)} / {box(1, 1, 2, 2)} / {box(3, 1, 5, 2)}",
+    "Abbey: {box(1, 1, 2, 2)}",
+    "Port: 3,1 4,2 3,2",
+    "Port: {box(9, 0, 11, 3)}",
+    "Port: {box(12, 0, 13, 1)}",
+  ]
+  with_map(shapes, () => {
+    expect run_command("in").stdout.cut_text("Surrounded").1 == """
+       by another district:
+        Abbey  inside Moor
+
+      Districts with detached pieces:
+        Port  main      area 6    at (9, 0)
+        Port  detached  area 1    at (12, 0)
+        Port  detached  area 0.5  at (3, 1)   inside Moor
+
+      Gaps that no district covers:
+        area 1.5  at (3, 1)  beside Moor, Port
+
+      """
+  })
+}
+
+test "a corner that's rounded off a slanted edge shows up as a gap" with scenarios {
+  with_map(["A: 0,0 3,1 0,1", "B: 0,0 3,0 3,1 1,0.333333"], () => {
+    report = run_command("in").stdout
+    expect report.starts_with("2 districts, 0 pairs of neighbors")
+    expect report.contains("area 5e-07  at (0, 0)  beside A, B")
   })
 }
 

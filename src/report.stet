@@ -2,12 +2,16 @@
 import printf
 import unicode
 import ./atlas { Atlas }
+import ./layout { RegionId }
 
 pub fn text(found: Atlas) -> Text {
   sections: List<Text> = [
     summary(found),
     section("Neighbors, with the length of each shared border", neighbor_rows(found)),
     section("Touching only at corners", corner_rows(found)),
+    section("Surrounded by another district", enclave_rows(found)),
+    section("Districts with detached pieces", piece_rows(found)),
+    section("Gaps that no district covers", gap_rows(found)),
   ]
   sections.join("\n")
 }
@@ -47,6 +51,54 @@ fn corner_rows(found: Atlas) -> List<List<Text>> {
     place = map.scale.place(map.points[found.corner_contacts[pair]])
     ["{map.names[pair.0]} and {map.names[pair.1]}", "at {place}"]
   })
+}
+
+fn enclave_rows(found: Atlas) -> List<List<Text>> {
+  var rows = List<List<Text>>()
+  for district, name in found.map.names {
+    wall = found.surrounders.of_district[district] else continue
+    rows.push([name, "inside {found.map.names[wall]}"])
+  }
+
+  rows
+}
+
+fn piece_rows(found: Atlas) -> List<List<Text>> {
+  var rows = List<List<Text>>()
+  for district, pieces in found.pieces {
+    if pieces.size == 1 { continue }
+    for i, piece in pieces {
+      var row: List<Text> = [found.map.names[district], if i == 0 { "main" } else { "detached" }]
+      row.append(area_and_place(found, piece))
+      if found.surrounders.of_region[piece] is some(wall) {
+        row.push("inside {found.map.names[wall]}")
+      }
+
+      rows.push(row)
+    }
+  }
+
+  rows
+}
+
+// A thin gap is often a corner that was rounded off an edge, which hides a pair of neighbors.
+fn gap_rows(found: Atlas) -> List<List<Text>> {
+  regions = found.plan.regions
+  var rows = List<List<Text>>()
+  for id, beside in layout.regions_beside(found.plan) {
+    if id == layout.outside or regions[id].district is not none { continue }
+    districts = Set.of(beside.filter_map(other => regions[other].district)).keys().sorted()
+    names = districts.map(district => copy found.map.names[district])
+    rows.push(area_and_place(found, id) + ["beside {names.join(", ")}"])
+  }
+
+  rows
+}
+
+fn area_and_place(found: Atlas, id: RegionId) -> List<Text> {
+  (map, region) = (found.map, found.plan.regions[id])
+  area = map.scale.area(region.doubled_area)
+  ["area {amount(area)}", "at {map.scale.place(map.points[region.corner])}"]
 }
 
 // Keeps six digits, or all of those before the point, so a tiny amount never shows as 0.

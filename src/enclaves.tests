@@ -1,0 +1,104 @@
+import ./geojson
+import ./mosaic { Mosaic, random_mosaic }
+import ./samples { box, map_json }
+
+// Sorted lines such as "B in A" for the districts, and "B 4 in A" for the pieces, with their areas.
+data Found { districts: List<Text> = [], pieces: List<Text> = [] }
+
+fn surrounded(shapes: [Text]) -> Found {
+  map = geojson.read(map_json(shapes), "name")
+  plan = layout.of(map)
+  surrounders = find(plan, layout.pieces(plan, map.names.size))
+  var found = Found {}
+  for district, wall in surrounders.of_district {
+    found.districts.push("{map.names[district]} in {map.names[wall else continue]}")
+  }
+
+  for id, region in plan.regions {
+    name = map.names[region.district else continue]
+    wall = map.names[surrounders.of_region[id] else continue]
+    found.pieces.push("{name} {map.scale.area(region.doubled_area)} in {wall}")
+  }
+
+  found.pieces.sort()
+  found
+}
+
+// A square ring, which is 1 thick.
+fn frame(low: Int, high: Int) -> Text {
+  "{box(low, low, high, high)} / {box(low + 1, low + 1, high - 1, high - 1)}"
+}
+
+test "two districts that share a hole are both surrounded, and so is an island in a lake" {
+  shapes: List<Text> = [
+    "A: {frame(0, 9)}",
+    "B: {box(1, 1, 2, 8)}",
+    "C: {box(2, 1, 3, 8)}",
+    "D: {box(5, 5, 6, 6)}",
+  ]
+  expect surrounded(shapes).districts == ["B in A", "C in A", "D in A"]
+}
+
+test "a district on the coast isn't surrounded by its only neighbor" {
+  expect surrounded(["A: 0,0 3,0 3,3 0,3 0,2 1,2 1,1 0,1", "B: {box(0, 1, 1, 2)}"]) == Found {}
+}
+
+test "a corner is no way out" {
+  expect surrounded(["A: {box(0, 0, 4, 4)} / 0,2 2,1 2,3", "B: 0,2 2,1 2,3"]).districts
+    == ["B in A"]
+  arms = [(1, 0), (0, 1), (2, 1), (1, 2)].map(((x, y)) => "A: {box(x, y, x + 1, y + 1)}")
+  expect surrounded(arms + ["B: {box(1, 1, 2, 2)}"]).districts == ["B in A"]
+}
+
+test "in nested enclaves, each piece gets the innermost wall, and so does each whole district" {
+  expect surrounded([
+    "A: {frame(0, 7)}",
+    "B: {frame(1, 6)}",
+    "A: {frame(2, 5)}",
+    "B: {box(3, 3, 4, 4)}",
+  ]) == Found { districts: ["B in A"], pieces: ["A 8 in B", "B 1 in A", "B 16 in A"] }
+  expect surrounded([
+    "A: {frame(0, 7)}",
+    "B: {frame(1, 6)}",
+    "C: {frame(2, 5)}",
+    "B: {box(3, 3, 4, 4)}",
+  ]) == Found { districts: ["B in A", "C in B"], pieces: ["B 1 in C", "B 16 in A", "C 8 in B"] }
+}
+
+test "a district with one piece on the outside isn't surrounded" {
+  expect surrounded(["A: {frame(0, 3)}", "B: {box(1, 1, 2, 2)}", "B: {box(3, 0, 5, 3)}"])
+    == Found { pieces: ["B 1 in A"] }
+}
+
+// Returns the wall that leaves the pieces the least room, by trying every other district.
+fn innermost(model: Mosaic, name: Str, pieces: [Set<Size>], regions: [Set<Size>]) -> Text? {
+  var walls = List<(Int, Text)>()
+  for wall in model.names().filter(other => other != name) {
+    pockets = pieces.map(piece => model.walk(piece.keys()[0], tile => tile.owner != wall))
+    if pockets.any(pocket => pocket.has(0)) { continue }
+    walls.push((pockets.sum(pocket => regions.count(region => pocket.has_all(region))), wall))
+  }
+
+  walls.min()?.1
+}
+
+test "a mosaic's enclaves are those that can't walk out" (seed: u64, drawing: u64) {
+  model = random_mosaic(seed)
+  regions = model.pieces(tile => tile.owner is none)
+    + model.names().flat_map(name => model.pieces(tile => tile.owner == name))
+  var expected = Found {}
+  for name in model.names() {
+    pieces = model.pieces(tile => tile.owner == name)
+    if innermost(model, name, pieces, regions) is some(wall) {
+      expected.districts.push("{name} in {wall}")
+    }
+
+    for piece in pieces {
+      wall = innermost(model, name, [copy piece], regions) else continue
+      expected.pieces.push("{name} {model.area(piece)} in {wall}")
+    }
+  }
+
+  expected.pieces.sort()
+  expect surrounded(model.drawn(drawing)) == expected
+}

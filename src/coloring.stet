@@ -28,12 +28,7 @@ pub fn color(count: Size, pairs: [Pair]) -> List<Color> {
 type Painting { neighbors: List<List<District>>, colors: List<Color?> }
 
 fn Painting.new(count: Size, pairs: [Pair]) -> Painting {
-  var neighbors = List.filled(count, List<District>())
-  for (first, second) in pairs {
-    neighbors[first].push(second)
-    neighbors[second].push(first)
-  }
-
+  neighbors = contacts.neighbor_lists(count, pairs)
   Painting { neighbors, colors: List<Color?>.filled(count, none) }
 }
 

@@ -19,6 +19,17 @@ pub fn neighbors(map: Outlines, plan: Layout) -> Map<Pair, F64> {
   lengths
 }
 
+// Returns the neighbors of each of `count` districts.
+pub fn neighbor_lists(count: Size, pairs: [Pair]) -> List<List<District>> {
+  var lists = List.filled(count, List<District>())
+  for (first, second) in pairs {
+    lists[first].push(second)
+    lists[second].push(first)
+  }
+
+  lists
+}
+
 fn length(map: Outlines, border: Border) -> F64 {
   (from, to) = (map.points[border.from], map.points[border.to])
   map.scale.length(to.x.sub(from.x)).hypot(map.scale.length(to.y.sub(from.y)))

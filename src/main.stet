@@ -4,15 +4,19 @@ import io
 import system
 import ./atlas { Atlas }
 import ./geojson
+import ./groups { Verdict }
 import ./report
 
 // Finds which districts of a GeoJSON map share a border.
 data Options {
   outlines: cli.FileOrDash,  // a FeatureCollection of polygons, or - for standard input
-  name: Text = "name",       // the property that names each district
+  name: Text = "name",  // the property that names each district
+  groups: cli.File?,  // check the groups in this CSV file, whose columns are group and district
 }
 
-Options is cli.Cli { outlines as "OUTLINES", name as "--name PROPERTY" }
+Options is cli.Cli {
+  outlines as "OUTLINES", name as "--name PROPERTY", groups as "--groups FILE"
+}
 
 type Failure = bad_input(Text) | write_failed(Text)
 
@@ -25,10 +29,21 @@ fn read_atlas(options: Options) -> Atlas {
   atlas.of(map) catch e { fail Failure.bad_input(e.reason) }
 }
 
+fn check_groups(file: cli.File?, found: Atlas) -> List<Verdict> {
+  named = file else return []
+  source = io.read_text(named.path()) catch e { fail Failure.bad_input("{e}") }
+  groups.check(source, found) catch e { fail Failure.bad_input("--groups: {e.reason}") }
+}
+
+// Returns 1 if a group doesn't hang together.
 fn run(options: Options) -> u8 {
   found = read_atlas(options)
-  io.with_stdout(add => add(report.text(found))) catch e { fail Failure.write_failed("{e}") }
-  0
+  verdicts = check_groups(options.groups, found)
+  io.with_stdout(add => add(report.text(found, verdicts))) catch e {
+    fail Failure.write_failed("{e}")
+  }
+
+  if verdicts.all(verdict => verdict.hangs_together()) { 0 } else { 1 }
 }
 
 fn report_error(exit_code: u8, message: Str) -> u8 {

@@ -82,6 +82,28 @@ test "a corner that's rounded off a slanted edge shows up as a gap" with scenari
   })
 }
 
+test "groups are judged, and one that falls apart sets the exit code" with scenarios {
+  with_map(town() + ["West: {box(-2, 0, -1, 1)}"], () => {
+    good = "district,group\nNorth,Upper\nEast,Upper\nWest,Lower\nEast,Lower\n"
+    scenarios.write_file("groups", good)
+    expect run_command("in --groups groups").exit_code == 0
+
+    scenarios.write_file("groups", good + "Spit,Shore\nNorth,Shore\nEast,Shore\n")
+    result = run_command("in --groups groups")
+    expect result.exit_code == 1 and result.stdout.ends_with("""
+      Groups:
+        Upper  hangs together
+        Lower  hangs together, but its land is in 2 pieces
+        Shore  falls into 2 parts: East, North | Spit
+
+      """)
+
+    scenarios.write_file("groups", good + "Sprit,Shore\n")
+    expect run_command("in --groups groups")
+      == refusal(`--groups: the map has no district named "Sprit"`)
+  })
+}
+
 test "extra corners and the order of the outlines change nothing" (seed: u64) with scenarios {
   model = random_mosaic(seed)
   with_map(model.drawn(1), () => {

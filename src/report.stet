@@ -2,10 +2,11 @@
 import printf
 import unicode
 import ./atlas { Atlas }
+import ./groups { Verdict }
 import ./layout { RegionId }
 
-pub fn text(found: Atlas) -> Text {
-  sections: List<Text> = [
+pub fn text(found: Atlas, verdicts: [Verdict]) -> Text {
+  var sections: List<Text> = [
     summary(found),
     section("Neighbors, with the length of each shared border", neighbor_rows(found)),
     section("Touching only at corners", corner_rows(found)),
@@ -13,6 +14,10 @@ pub fn text(found: Atlas) -> Text {
     section("Districts with detached pieces", piece_rows(found)),
     section("Gaps that no district covers", gap_rows(found)),
   ]
+  if not verdicts.is_empty() {
+    sections.push(section("Groups", group_rows(found, verdicts)))
+  }
+
   sections.join("\n")
 }
 
@@ -93,6 +98,21 @@ fn gap_rows(found: Atlas) -> List<List<Text>> {
   }
 
   rows
+}
+
+fn group_rows(found: Atlas, verdicts: [Verdict]) -> List<List<Text>> {
+  verdicts.map(verdict => [copy verdict.group, describe(verdict, found.map.names)])
+}
+
+fn describe(verdict: Verdict, names: [Text]) -> Text {
+  if not verdict.hangs_together() {
+    parts = verdict.parts.map(part => part.map(district => copy names[district]).join(", "))
+    "falls into {parts.size} parts: {parts.join(" | ")}"
+  } else if verdict.pieces_of_land > 1 {
+    "hangs together, but its land is in {verdict.pieces_of_land} pieces"
+  } else {
+    "hangs together"
+  }
 }
 
 fn area_and_place(found: Atlas, id: RegionId) -> List<Text> {

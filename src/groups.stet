@@ -1,0 +1,82 @@
+// Checks whether proposed groups of districts hang together.
+import csv
+import ./atlas { Atlas }
+import ./contacts
+import ./layout
+import ./outlines { District }
+
+// One row of the groups file. A district may be in several groups, as in rival proposals.
+data Row { group: Text, district: Text }
+Row is csv.Csv
+
+pub data BadGroups { reason: Text }
+
+// `parts` are the sets of its districts that shared borders link. Where a member has a detached
+// piece, the group's land may be in more pieces than that.
+pub data Verdict { group: Text, parts: List<List<District>>, pieces_of_land: Size }
+
+pub fn Verdict.hangs_together(self) -> Bool { @parts.size == 1 }
+
+// Takes CSV with the columns `group` and `district`, and judges the groups in the order they come.
+pub fn check(source: Str, found: Atlas) -> List<Verdict> fails BadGroups {
+  districts_beside = contacts.neighbor_lists(found.map.names.size, found.neighbors.keys())
+  regions_beside = layout.regions_beside(found.plan)
+  read(source, found.map.names).map((group, members) => {
+    land = Set.of(members.keys().flat_map(district => found.pieces[district]))
+    Verdict {
+      group,
+      parts: linked_parts(members, districts_beside).map(part => part.sorted()).sorted(),
+      pieces_of_land: linked_parts(land, regions_beside).size,
+    }
+  })
+}
+
+fn read(source: Str, names: [Text]) -> Map<Text, Set<District>> {
+  rows = csv.decode<Row>(source, ',') catch e { fail BadGroups { reason: "{e}" } }
+  if rows.is_empty() { fail BadGroups { reason: "there are no groups" } }
+
+  var by_name = Map<Text, District>()
+  for district, name in names { by_name[name] = district }
+
+  var groups = Map<Text, Set<District>>()
+  for row in rows {
+    district = by_name.get(row.district)
+      else fail BadGroups { reason: "the map has no district named \"{row.district}\"" }
+    if row.group.is_blank() {
+      fail BadGroups { reason: "the group of {row.district} is blank" }
+    }
+
+    groups.get_or_insert(row.group, Set()).add(district)
+  }
+
+  groups
+}
+
+// Splits the members into the sets that are linked to each other, through members alone.
+fn linked_parts(members: Set<Size>, beside: [List<Size>]) -> List<List<Size>> {
+  var parts = List<List<Size>>(), placed = Set<Size>()
+  for member in members.keys() {
+    if placed.has(member) { continue }
+    part = linked_to(member, members, beside)
+    placed.extend(part)
+    parts.push(part)
+  }
+
+  parts
+}
+
+fn linked_to(start: Size, members: Set<Size>, beside: [List<Size>]) -> List<Size> {
+  var part: List<Size> = [start], seen = Set<Size>.of([start]), done = 0
+  while done < part.size {
+    for next in beside[part[done]] {
+      if members.has(next) and not seen.has(next) {
+        seen.add(next)
+        part.push(next)
+      }
+    }
+
+    done += 1
+  }
+
+  part
+}

@@ -1,0 +1,63 @@
+import random
+import ./geojson
+import ./mosaic { random_mosaic }
+import ./samples { box, map_json }
+
+fn atlas_of(shapes: [Text]) -> Atlas { atlas.of(geojson.read(map_json(shapes), "name")) }
+
+fn one_group(names: [Text], found: Atlas) -> Verdict {
+  check("group,district\n" + names.map(name => "g,{name}\n").join(""), found)[0]
+}
+
+// A, B and C are in a row, D touches C at a corner, and A has a second piece beyond C.
+fn street() -> Atlas {
+  atlas_of([
+    "A: {box(0, 0, 2, 2)}",
+    "B: {box(2, 0, 4, 2)}",
+    "C: {box(4, 0, 6, 2)}",
+    "D: {box(6, 2, 8, 4)}",
+    "A: {box(6, 0, 7, 1)}",
+  ])
+}
+
+test "a corner doesn't link a group, and nor does a district that's left out of it" {
+  expect one_group(["D", "C", "B"], street()).parts == [[1, 2], [3]]
+  row = atlas_of(["A: {box(0, 0, 1, 1)}", "B: {box(1, 0, 2, 1)}", "C: {box(2, 0, 3, 1)}"])
+  expect not one_group(["A", "C"], row).hangs_together()
+  expect one_group(["A", "C", "B", "A"], row).hangs_together()
+}
+
+test "a group that's linked through a detached piece has its land in two" {
+  expect one_group(["A", "C"], street())
+    == Verdict { group: "g", parts: [[0, 2]], pieces_of_land: 2 }
+  expect one_group(["A", "B", "C"], street()).pieces_of_land == 1
+}
+
+test "a file that could hide a mistake is refused" {
+  source =
+    each("", "group,district\n", "group\ng\n", "group,district\ng,Z\n", "group,district\n ,A\n")
+  expect check(source, street()) fails BadGroups { .. }
+}
+
+test "a mosaic's groups are linked as the model's tiles are" (seed: u64) {
+  model = random_mosaic(seed)
+  var rng = random.new(seed)
+  names = model.names().filter(_ => rng.below(3) > 0)
+  if names.is_empty() { return }
+
+  // Each piece of the group's land links all the districts that have a tile in it.
+  land = model.pieces(tile => tile.owner is some(owner) and names.has(owner))
+  var parts = names.map(name => [copy name].map(only => only))
+  for piece in land {
+    owners = piece.keys().filter_map(tile => model.tiles[tile].owner)
+    joined = parts.filter(part => part.any(name => owners.has(name))).flat_map(part => part)
+    parts.retain(part => not joined.has(part[0]))
+    parts.push(joined.sorted())
+  }
+
+  found = atlas_of(model.drawn(seed))
+  verdict = one_group(names, found)
+  expect verdict.parts.map(part => part.map(district => found.map.names[district]))
+    == parts.sorted()
+  expect verdict.pieces_of_land == land.size
+}

@@ -12,10 +12,14 @@ data Options {
   outlines: cli.FileOrDash,  // a FeatureCollection of polygons, or - for standard input
   name: Text = "name",  // the property that names each district
   groups: cli.File?,  // check the groups in this CSV file, whose columns are group and district
+  table: cli.File?,  // save the neighbor table here, as CSV
 }
 
 Options is cli.Cli {
-  outlines as "OUTLINES", name as "--name PROPERTY", groups as "--groups FILE"
+  outlines as "OUTLINES",
+  name as "--name PROPERTY",
+  groups as "--groups FILE",
+  table as "--table FILE"
 }
 
 type Failure = bad_input(Text) | write_failed(Text)
@@ -35,10 +39,27 @@ fn check_groups(file: cli.File?, found: Atlas) -> List<Verdict> {
   groups.check(source, found) catch e { fail Failure.bad_input("--groups: {e.reason}") }
 }
 
+// `keep` lists the other files of this run, which the output mustn't replace.
+fn save(file: cli.File, contents: Str, keep: [cli.File?]) {
+  {
+    for other in keep {
+      if other is some(kept) and io.is_same_file(file.path(), kept.path()) {
+        fail Failure.bad_input("{file} is named twice, and would be overwritten")
+      }
+    }
+
+    io.save_or_print(file.path(), add => add(contents))
+  } catch io.Error(e) {
+    fail Failure.write_failed("{e}")
+  }
+}
+
 // Returns 1 if a group doesn't hang together.
 fn run(options: Options) -> u8 {
   found = read_atlas(options)
   verdicts = check_groups(options.groups, found)
+  (outlines, proposed) = (options.outlines.file(), options.groups)
+  if options.table is some(file) { save(file, report.neighbor_csv(found), [outlines, proposed]) }
   io.with_stdout(add => add(report.text(found, verdicts))) catch e {
     fail Failure.write_failed("{e}")
   }

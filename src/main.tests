@@ -104,6 +104,31 @@ test "groups are judged, and one that falls apart sets the exit code" with scena
   })
 }
 
+test "the table has each pair both ways, and no cell runs as a formula" with scenarios {
+  with_map(town().map(shape => shape.replace("West", "=W, st")), () => {
+    expect run_command("in --table out") == run_command("in")
+    expect scenarios.read_file("out") == """
+      district,neighbor,shared_length
+      "'=W, st","East","2"
+      "'=W, st","North","2"
+      "East","'=W, st","2"
+      East,North,4
+      "North","'=W, st","2"
+      North,East,4
+
+      """
+  })
+}
+
+test "an output never replaces an input, and one that can't be saved is reported" with scenarios {
+  with_map(town(), () => {
+    expect run_command("in --table ./in")
+      == refusal("./in is named twice, and would be overwritten")
+    expect scenarios.read_file("in") == map_json(town())
+    expect run_command("in --table nowhere/out").exit_code == 3
+  })
+}
+
 test "extra corners and the order of the outlines change nothing" (seed: u64) with scenarios {
   model = random_mosaic(seed)
   with_map(model.drawn(1), () => {

@@ -1,4 +1,5 @@
 // Writes what was found, for people to read.
+import csv
 import printf
 import unicode
 import ./atlas { Atlas }
@@ -35,19 +36,45 @@ fn section(title: Str, rows: [List<Text>]) -> Text {
   "{title}:\n{lines.join("")}"
 }
 
-fn neighbor_rows(found: Atlas) -> List<List<Text>> {
+// Returns each district's neighbors in order, with the length of the border that they share.
+fn borders_by_district(found: Atlas) -> List<List<(Text, Text)>> {
   names = found.map.names
-  var lists = List.filled(names.size, List<Text>())
+  var lists = List.filled(names.size, List<(Text, Text)>())
   for (first, second) in found.neighbors.keys().sorted() {
     length = amount(found.neighbors[(first, second)])
-    lists[first].push("{names[second]} ({length})")
-    lists[second].push("{names[first]} ({length})")
+    lists[first].push((names[second], length))
+    lists[second].push((names[first], length))
   }
 
-  List.filled_by(names.size, district => {
-    neighbors = if lists[district].is_empty() { "none" } else { lists[district].join(", ") }
-    [copy names[district], "color {found.colors[district] + 1}", neighbors]
-  })
+  lists
+}
+
+fn neighbor_rows(found: Atlas) -> List<List<Text>> {
+  var rows = List<List<Text>>()
+  for district, borders in borders_by_district(found) {
+    neighbors = borders.map(((name, length)) => "{name} ({length})").join(", ")
+    color = "color {found.colors[district] + 1}"
+    rows.push([
+      found.map.names[district],
+      color,
+      if borders.is_empty() { "none" } else { neighbors },
+    ])
+  }
+
+  rows
+}
+
+// Writes each pair both ways round, so that a filter on the first column finds all of a district's.
+pub fn neighbor_csv(found: Atlas) -> Text {
+  var writer = csv.Writer.for_people(',', line_ending: :lf)
+  writer.write_row(["district", "neighbor", "shared_length"])
+  for district, borders in borders_by_district(found) {
+    for (neighbor, length) in borders {
+      writer.write_row([found.map.names[district], neighbor, length])
+    }
+  }
+
+  writer.take_text()
 }
 
 fn corner_rows(found: Atlas) -> List<List<Text>> {

@@ -5,21 +5,24 @@ import system
 import ./atlas { Atlas }
 import ./geojson
 import ./groups { Verdict }
+import ./picture
 import ./report
 
-// Finds which districts of a GeoJSON map share a border.
+// Finds which districts of a GeoJSON map share a border, and colors them so that those differ.
 data Options {
   outlines: cli.FileOrDash,  // a FeatureCollection of polygons, or - for standard input
   name: Text = "name",  // the property that names each district
   groups: cli.File?,  // check the groups in this CSV file, whose columns are group and district
   table: cli.File?,  // save the neighbor table here, as CSV
+  map: cli.File?,  // save the colored map here, as SVG
 }
 
 Options is cli.Cli {
   outlines as "OUTLINES",
   name as "--name PROPERTY",
   groups as "--groups FILE",
-  table as "--table FILE"
+  table as "--table FILE",
+  map as "--map FILE"
 }
 
 type Failure = bad_input(Text) | write_failed(Text)
@@ -60,6 +63,10 @@ fn run(options: Options) -> u8 {
   verdicts = check_groups(options.groups, found)
   (outlines, proposed) = (options.outlines.file(), options.groups)
   if options.table is some(file) { save(file, report.neighbor_csv(found), [outlines, proposed]) }
+  if options.map is some(file) {
+    save(file, picture.svg(found), [outlines, proposed, options.table])
+  }
+
   io.with_stdout(add => add(report.text(found, verdicts))) catch e {
     fail Failure.write_failed("{e}")
   }

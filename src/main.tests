@@ -125,6 +125,8 @@ test "an output never replaces an input, and one that can't be saved is reported
     expect run_command("in --table ./in")
       == refusal("./in is named twice, and would be overwritten")
     expect scenarios.read_file("in") == map_json(town())
+    expect run_command("in --table out --map out")
+      == refusal("out is named twice, and would be overwritten")
     expect run_command("in --table nowhere/out").exit_code == 3
   })
 }
@@ -132,9 +134,10 @@ test "an output never replaces an input, and one that can't be saved is reported
 test "extra corners and the order of the outlines change nothing" (seed: u64) with scenarios {
   model = random_mosaic(seed)
   with_map(model.drawn(1), () => {
-    first = run_command("in")
+    first = run_command("in --map first.svg")
     expect first.exit_code == 0
-    expect run_command("-", input: map_json(model.drawn(2))) == first
+    expect run_command("- --map second.svg", input: map_json(model.drawn(2))) == first
+    expect scenarios.read_file("first.svg") == scenarios.read_file("second.svg")
   })
 }
 

@@ -124,7 +124,7 @@ fn Mosaic.place(edit self, shape: Shape) {
   @shapes.push(shape)
 }
 
-fn Mosaic.slanted(self, spot: Spot) -> Spot {
+pub fn Mosaic.slanted(self, spot: Spot) -> Spot {
   (@slant.0 * spot.0 + @slant.1 * spot.1, @slant.2 * spot.0 + @slant.3 * spot.1)
 }
 

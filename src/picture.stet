@@ -1,10 +1,12 @@
 // Draws the colored map as SVG. Floats are good enough here, since every decision has been made.
 import big { Integer }
 import markup
+import unicode
 import vectors { Vec2, vec2 }
 import ./atlas { Atlas }
 import ./coloring { Color }
 import ./geometry { Point }
+import ./labels
 import ./outlines { Corner, District }
 
 // In pixels.
@@ -33,13 +35,18 @@ fn fill(color: Color) -> Int {
 pub fn svg(found: Atlas) -> Text {
   frame = Frame.around(found)
   edges = edges_by_region(found)
-  var paths = List<Html>()
+  var paths = List<Html>(), names = List<Html>()
   for district, name in found.map.names {
-    loops = found.pieces[district].flat_map(piece => trace(edges[piece]))
-    outline =
-      loops.map(corners => path_data(corners.map(corner => frame.pixel(found.map.points[corner]))))
+    var outline = ""
+    for piece in found.pieces[district] {
+      loops =
+        trace(edges[piece]).map(corners => corners.map(at => frame.pixel(found.map.points[at])))
+      for pixels in loops { outline.add(path_data(pixels)) }
+      if label(name, loops) is some(text) { names.push(text) }
+    }
+
     color = fill(found.colors[district]).hex(6)
-    paths.push("<path fill=\"#{color}\" d=\"{outline.join("")}\"><title>{name}</title></path>\n")
+    paths.push("<path fill=\"#{color}\" d=\"{outline}\"><title>{name}</title></path>\n")
   }
 
   size = frame.pixel(Point { x: frame.east, y: frame.south }) + vec2(margin, margin)
@@ -49,6 +56,8 @@ pub fn svg(found: Atlas) -> Text {
     <rect width="{width}" height="{height}" fill="#ffffff"/>
     <g stroke="#3c3c3c" stroke-width="0.8" stroke-linejoin="round">
     {paths}</g>
+    <g font-family="sans-serif" text-anchor="middle" fill="#202020" pointer-events="none">
+    {names}</g>
     </svg>
 
     """
@@ -123,4 +132,15 @@ fn trace(edges: [(Corner, Corner)]) -> List<List<Corner>> {
 
 fn path_data(pixels: [Vec2<F64>]) -> Text {
   "M{pixels.map(pixel => "{pixel.x.to_fixed(2)},{pixel.y.to_fixed(2)}").join(" ")}Z"
+}
+
+fn label(name: Str, loops: [List<Vec2<F64>>]) -> Html? {
+  edges = loops.flat_map(
+    pixels => List.filled_by(pixels.size, i => (pixels[i], pixels[(i + 1) % pixels.size]))
+  )
+  placed = try labels.place(edges, unicode.display_width(name))
+  baseline = placed.center.y + 0.35 * placed.size
+  (x, y, size) = (placed.center.x.to_fixed(1), baseline.to_fixed(1), placed.size.to_fixed(1))
+  text: Html = "<text x=\"{x}\" y=\"{y}\" font-size=\"{size}\">{name}</text>\n"
+  text
 }

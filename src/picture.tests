@@ -79,4 +79,12 @@ test "a name can't add markup" {
   expect draw(["<b>&: {box(0, 0, 1, 1)}"]).contains("<title>&lt;b&gt;&amp;</title>")
 }
 
+test "each piece that has room is labeled" {
+  image = draw(["A: {box(0, 0, 40, 40)}", "A: {box(60, 0, 100, 40)}", "Tiny: {box(50, 0, 51, 1)}"])
+  expect image.lines().filter(line => line.starts_with("<text")) == [
+    `<text x="212.0" y="219.0" font-size="20.0">A</text>`,
+    `<text x="812.0" y="219.0" font-size="20.0">A</text>`,
+  ]
+}
+
 test "a map with no districts is a blank picture" { expect read_paths(draw([])).is_empty() }

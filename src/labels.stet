@@ -22,20 +22,20 @@ pub fn place(edges: [Edge], letters: Int) -> Label? {
   bottom = (try edges.max_by(edge => edge.0.y)).0.y
   if bottom - top < smallest_size { return none }
 
-  var best: Label? = none
+  var best: Label? = none, best_score = 0.0
   for share in heights {
     center = middle_of_widest_run(edges, top + share * (bottom - top)) else continue
     size = size_that_fits(edges, center, letter_width * F64(max(letters, 2)))
-    if best is some(known) and size <= 1.05 * known.size { continue }
-    best = Label { center, size }
+
+    // By its size alone, a long name would hug the top or the bottom of any shape that tapers.
+    score = size * size_that_fits(edges, center, 1.0)
+    if size >= smallest_size and score > 1.05 * best_score {
+      best = Label { center, size: min(size, largest_size) }
+      best_score = score
+    }
   }
 
-  label = try best
-  if label.size < smallest_size {
-    none
-  } else {
-    Label { ..label, size: min(label.size, largest_size) }
-  }
+  best
 }
 
 fn middle_of_widest_run(edges: [Edge], y: F64) -> Vec2<F64>? {

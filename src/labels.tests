@@ -7,6 +7,12 @@ test "a name goes in the middle of a square" {
   expect place(square(0.0, 200.0), 5) == Label { center: vec2(100.0, 100.0), size: 20.0 }
 }
 
+test "a long name stays near the middle of a shape that tapers" {
+  corners = [vec2(0.0, 0.0), vec2(300.0, 0.0), vec2(260.0, 200.0), vec2(40.0, 200.0)]
+  edges = List.filled_by(4, i => (corners[i], corners[(i + 1) % 4]))
+  expect place(edges, 12) is some(label) and label.center == vec2(150.0, 100.0)
+}
+
 test "a name keeps out of a hole" {
   label = place(square(0.0, 200.0) + square(40.0, 160.0), 8) else panic("the name fits")
   expect label.size / 2.0 <= label.center.y <= 40.0 - label.size / 2.0

@@ -1,0 +1,60 @@
+#!/usr/bin/env python3
+"""Runs the built program on a slanted wall of 100,000 bricks, whose corners don't match.
+
+The neighbors are known from how the wall was laid. Its coordinates have more digits than a float.
+"""
+import csv
+import os
+import random
+import subprocess
+from xml.etree import ElementTree
+
+ROWS, BRICKS_PER_ROW, WIDTH = 320, 320, 1600
+random.seed(1)
+
+
+def position(x, y):
+    east = 122 * 10**20 + x * 100000000000000003 + y * 30000000000000007
+    north = 37 * 10**20 - x * 20000000000000011 + y * 500000000000000009
+    return f"[-{east}e-20,{north}e-20]"
+
+
+features, expected, row_below = [], set(), []
+for y in range(ROWS):
+    joints = [0] + sorted(random.sample(range(1, WIDTH), BRICKS_PER_ROW - 1)) + [WIDTH]
+    row = []
+    for west, east in zip(joints, joints[1:]):
+        name = f"brick {len(features)}"
+        corners = [(west, y), (east, y), (east, y + 1), (west, y + 1), (west, y)]
+        ring = ",".join(position(*corner) for corner in corners)
+        features.append(
+            f'{{"properties":{{"name":"{name}"}},'
+            f'"geometry":{{"type":"Polygon","coordinates":[[{ring}]]}}}}'
+        )
+        for other in row[-1:] + row_below[west:east]:
+            expected |= {(name, other), (other, name)}
+        row += [name] * (east - west)
+    row_below = row
+
+with open("wall.geojson", "w") as file:
+    file.write('{"type":"FeatureCollection","features":[' + ",".join(features) + "]}")
+with open("groups.csv", "w") as file:
+    file.write("group,district\n" + "".join(f"all,brick {i}\n" for i in range(len(features))))
+
+command = "wall.geojson --groups groups.csv --table table.csv --map map.svg".split()
+report = subprocess.check_output([os.environ["PROGRAM"], *command], text=True)
+assert report.endswith(
+    "Surrounded by another district: none\n\n"
+    "Districts with detached pieces: none\n\n"
+    "Gaps that no district covers: none\n\n"
+    "Groups:\n  all  hangs together\n"
+), report[-500:]
+
+with open("table.csv") as file:
+    found = [(row["district"], row["neighbor"]) for row in csv.DictReader(file)]
+assert sorted(found) == sorted(expected)
+
+paths = ElementTree.parse("map.svg").iter("{http://www.w3.org/2000/svg}path")
+fills = {path[0].text: path.get("fill") for path in paths}
+assert all(fills[a] != fills[b] for a, b in expected)
+assert len(set(fills.values())) == 4

@@ -3,7 +3,7 @@ import ./coloring { Color }
 import ./contacts { Pair }
 import ./enclaves { Surrounders }
 import ./layout { Layout, RegionId }
-import ./outlines { Corner, Outlines }
+import ./outlines { Corner, District, Outlines }
 import ./stretches { Overlap }
 
 pub type Atlas {
@@ -15,6 +15,23 @@ pub type Atlas {
   pub readonly surrounders: Surrounders,
   pub readonly colors: List<Color>,  // one for each district
 }
+  claim @colors.size == @map.names.size
+
+  // The table has a pair exactly when some border runs between the two.
+  claim every a: District, b: District {
+    @neighbors.has((a, b))
+      == (a <= b and @plan.borders.any(border => contacts.separates(@plan, border, a, b)))
+  }
+
+  // No border between two districts has the same color on both sides.
+  claim every border in @plan.borders {
+    every a in 0..@colors.size, b in 0..a {
+      if contacts.separates(@plan, border, b, a) { @colors[a] != @colors[b] }
+    }
+  }
+
+  // A pair is never both.
+  claim every pair, _ in @corner_contacts { not @neighbors.has(pair) }
 
 // Why a map's outlines can't be trusted, in words for the user.
 pub data BadMap { reason: Text }

@@ -15,9 +15,17 @@ const steps_per_pair = 300
 
 // Returns each district's color. The same map always gets the same colors.
 pub fn color(count: Size, pairs: [Pair]) -> List<Color> {
+  claim result.size == count
+  claim every (a, b) in pairs {
+    a < count and b < count and (a == b or result[a] != result[b])
+  }
+
   var painting = Painting.new(count, pairs), palette: Size = 0
   var search = Search { rng: random.new(1), steps_left: base_steps + steps_per_pair * pairs.size }
+  spec neighbors = painting.neighbors
   for district in easiest_last(painting.neighbors) {
+    invariant painting.neighbors == neighbors
+
     search.make_room(edit painting, district, palette)
     palette = max(palette, painting.paint(district) + 1)
   }
@@ -26,6 +34,15 @@ pub fn color(count: Size, pairs: [Pair]) -> List<Color> {
 }
 
 type Painting { neighbors: List<List<District>>, colors: List<Color?> }
+  claim @colors.size == @neighbors.size
+  claim every a in 0..@neighbors.size {
+    every b in @neighbors[a] { b < @neighbors.size and @neighbors[b].has(a) }
+  }
+
+  // At every step of the search, no two neighbors have the same color.
+  claim every a in 0..@neighbors.size {
+    every b in @neighbors[a] { a == b or @colors[a] is none or @colors[a] != @colors[b] }
+  }
 
 fn Painting.new(count: Size, pairs: [Pair]) -> Painting {
   neighbors = contacts.neighbor_lists(count, pairs)
@@ -34,8 +51,14 @@ fn Painting.new(count: Size, pairs: [Pair]) -> Painting {
 
 // Returns the lowest color that no neighbor has.
 fn Painting.free_color(self, district: District) -> Color {
+  claim every neighbor in @neighbors[district] { @colors[neighbor] != result }
+
   var taken = Set<Color>()
-  for neighbor in @neighbors[district] {
+  for done, neighbor in @neighbors[district] {
+    invariant every seen in @neighbors[district][..done] {
+      if @colors[seen] is some(used) { taken.has(used) }
+    }
+
     if @colors[neighbor] is some(used) { taken.add(used) }
   }
 
@@ -60,12 +83,38 @@ fn Painting.chain(
   limit: Int,
   edit steps_left: Int,
 ) -> Set<District>? {
+  require @colors[start] == a
+  claim if result is some(chain) {
+    every member in chain {
+      member < @colors.size and @has_either(member, a, b) and @is_closed_at(member, chain, a, b)
+    }
+  }
+
   var chain = Set<District>.of([start]), waiting: List<District> = [start]
   while waiting.pop() is some(district) {
+    invariant every member in chain {
+      member < @colors.size
+        and @has_either(member, a, b)
+        and (waiting.has(member) or @is_closed_at(member, chain, a, b))
+    }
+
+    invariant every member in waiting { chain.has(member) }
+
     if chain.size > limit { return none }
     steps_left -= @neighbors[district].size
-    for neighbor in @neighbors[district] {
-      if (@colors[neighbor] == a or @colors[neighbor] == b) and not chain.has(neighbor) {
+    for done, neighbor in @neighbors[district] {
+      invariant every member in chain {
+        member < @colors.size
+          and @has_either(member, a, b)
+          and (member == district or waiting.has(member) or @is_closed_at(member, chain, a, b))
+      }
+
+      invariant every member in waiting { chain.has(member) }
+      invariant every seen in @neighbors[district][..done] {
+        chain.has(seen) or not @has_either(seen, a, b)
+      }
+
+      if @has_either(neighbor, a, b) and not chain.has(neighbor) {
         chain.add(neighbor)
         waiting.push(neighbor)
       }
@@ -75,11 +124,37 @@ fn Painting.chain(
   chain
 }
 
+fn Painting.has_either(self, district: District, a: Color, b: Color) -> Bool {
+  @colors[district] == a or @colors[district] == b
+}
+
+// Whether the chain has all of a member's neighbors that have either color.
+spec fn Painting.is_closed_at(
+  self,
+  member: District,
+  chain: Set<District>,
+  a: Color,
+  b: Color,
+) -> Bool {
+  every neighbor in @neighbors[member] { chain.has(neighbor) or not @has_either(neighbor, a, b) }
+}
+
 // Trades two colors along a whole chain, which keeps all neighbors different.
 fn Painting.swap_chain(edit self, start: District, b: Color, limit: Int, edit steps_left: Int) {
   a = @colors[start] else return
   chain = @chain(start, a, b, limit, edit steps_left) else return
   for district in chain {
+    invariant @colors.size == (old @colors).size
+    invariant every i in 0..@colors.size {
+      was = (old @colors)[i]
+      @colors[i]
+        == if chain.has(i) and not _rest.has(i) {
+          if was == a { b } else { a }
+        } else {
+          was
+        }
+    }
+
     @colors[district] = if @colors[district] == a { b } else { a }
   }
 }

@@ -9,8 +9,17 @@ pub fn pair_of(a: District, b: District) -> Pair { (min(a, b), max(a, b)) }
 
 // Returns each pair of neighbors, with the length of all the border between them.
 pub fn neighbors(map: Outlines, plan: Layout) -> Map<Pair, F64> {
+  claim every a: District, b: District {
+    result.has((a, b)) == (a <= b and plan.borders.any(border => separates(plan, border, a, b)))
+  }
+
   var lengths = Map<Pair, F64>()
-  for border in plan.borders {
+  for done, border in plan.borders {
+    invariant every a: District, b: District {
+      lengths.has((a, b))
+        == (a <= b and plan.borders[..done].any(seen => separates(plan, seen, a, b)))
+    }
+
     left = plan.regions[border.left].district else continue
     right = plan.regions[border.right].district else continue
     lengths.get_or_insert(pair_of(left, right), 0.0) += length(map, border)
@@ -19,10 +28,31 @@ pub fn neighbors(map: Outlines, plan: Layout) -> Map<Pair, F64> {
   lengths
 }
 
+// Whether the border has one of the two districts on each side.
+pub spec fn separates(plan: Layout, border: Border, a: District, b: District) -> Bool {
+  left = plan.regions.get(border.left)?.district
+  right = plan.regions.get(border.right)?.district
+  (left == a and right == b) or (left == b and right == a)
+}
+
 // Returns the neighbors of each of `count` districts.
 pub fn neighbor_lists(count: Size, pairs: [Pair]) -> List<List<District>> {
+  claim result.size == count
+  claim every pair in pairs { pair.0 < count and pair.1 < count }
+  claim every a in 0..count {
+    every b: District { result[a].has(b) == (pairs.has((a, b)) or pairs.has((b, a))) }
+  }
+
   var lists = List.filled(count, List<District>())
-  for (first, second) in pairs {
+  for done, (first, second) in pairs {
+    invariant lists.size == count
+    invariant every pair in pairs[..done] { pair.0 < count and pair.1 < count }
+    invariant every a in 0..count {
+      every b: District {
+        lists[a].has(b) == (pairs[..done].has((a, b)) or pairs[..done].has((b, a)))
+      }
+    }
+
     lists[first].push(second)
     lists[second].push(first)
   }
@@ -37,6 +67,8 @@ fn length(map: Outlines, border: Border) -> F64 {
 
 // Returns each pair that touches without being neighbors, with the first point where it does.
 pub fn corner_contacts(plan: Layout, neighbors: Map<Pair, F64>) -> Map<Pair, Corner> {
+  claim every pair, _ in result { not neighbors.has(pair) }
+
   // Each region at a corner is on the left of a border that leaves it, or the right of one that
   // arrives.
   var visits = List<(Corner, District)>()

@@ -68,10 +68,36 @@ fn is_counterclockwise(ring: Ring, points: [Point]) -> Bool {
 
 // Takes the marks of one line, in their order along it.
 fn match_line(marks: [Mark], points: [Point]) -> List<Stretch> fails Overlap {
+  require every i in 1..marks.size { marks[i - 1].at <= marks[i].at }
+
+  // Each stretch has a length, and has the sides that the edges give it all along that length.
+  claim if succeeds {
+    every stretch in result { is_true_to(stretch, marks) }
+  }
+
+  // No part of the line where the edges leave a border is missed.
+  claim if succeeds and marks.last() is some(last) { misses_nothing(result, marks, last.at) }
+
+  // A corner where nothing changes never ends a stretch.
+  claim if succeeds { are_distinct(result) }
+
   var stretches = List<Stretch>(), balances = Map<District, Int>()
   for i in 1..marks.size {
+    invariant every district: District {
+      (balances.get(district) else 0) == total(marks[..i - 1], district)
+    }
+
+    invariant every _, balance in balances { balance != 0 }
+    invariant every stretch in stretches {
+      is_true_to(stretch, marks) and stretch.to <= marks[i - 1].at
+    }
+
+    invariant i > marks.size or misses_nothing(stretches, marks, marks[i - 1].at)
+    invariant are_distinct(stretches)
+
     mark = marks[i - 1]
     add_mark(edit balances, mark)
+    proof balance_between_marks(marks, i)
     if mark.at == marks[i].at or balances.is_empty() { continue }
 
     sides = sides_of(balances, points[mark.at])
@@ -93,6 +119,13 @@ fn add_mark(edit balances: Map<District, Int>, mark: Mark) {
 
 // Each side of a line has room for one district.
 fn sides_of(balances: Map<District, Int>, near: Point) -> Sides fails Overlap {
+  require every _, balance in balances { balance != 0 }
+  claim if succeeds {
+    every district: District { result.balance(district) == (balances.get(district) else 0) }
+  }
+
+  claim if succeeds and not balances.is_empty() { result.left != result.right }
+
   var sides = Sides { left: none, right: none }
   for district, balance in balances {
     if balance.abs() > 1 { fail overlap(near, district, district) }
@@ -112,5 +145,51 @@ fn add_stretch(edit stretches: List<Stretch>, stretch: Stretch) {
     last.to = stretch.to
   } else {
     stretches.push(stretch)
+  }
+}
+
+// What one line's edges say about a district, just after the corner `place`: 1 if it's on the left,
+// -1 if it's on the right, and 0 if it's on both sides or neither.
+spec fn balance_at(marks: [Mark], district: District, place: Int) -> Int {
+  marks.sum(mark => if mark.district == district and mark.at <= place { mark.step } else { 0 })
+}
+
+spec fn Sides.balance(self, district: District) -> Int {
+  (if @left == district { 1 } else { 0 }) - (if @right == district { 1 } else { 0 })
+}
+
+spec fn is_true_to(stretch: Stretch, marks: [Mark]) -> Bool {
+  stretch.from < stretch.to
+    and stretch.sides.left != stretch.sides.right
+    and every place in stretch.from..stretch.to, district: District {
+      stretch.sides.balance(district) == balance_at(marks, district, place)
+    }
+}
+
+spec fn misses_nothing(stretches: [Stretch], marks: [Mark], end: Int) -> Bool {
+  every place in 0..end, district: District {
+    balance_at(marks, district, place) == 0
+      or any stretch in stretches { stretch.from <= place < stretch.to }
+  }
+}
+
+// Each stretch starts after the one before it, or else where that ends and with other sides.
+spec fn are_distinct(stretches: [Stretch]) -> Bool {
+  every i in 1..stretches.size {
+    (earlier, later) = (stretches[i - 1], stretches[i])
+    earlier.to < later.from or (earlier.to == later.from and earlier.sides != later.sides)
+  }
+}
+
+spec fn total(marks: [Mark], district: District) -> Int {
+  marks.sum(mark => if mark.district == district { mark.step } else { 0 })
+}
+
+// Between two marks, the earlier ones all count and the later ones don't.
+proof fn balance_between_marks(marks: [Mark], passed: Int) {
+  require 1 <= passed < marks.size
+  require every i in 1..marks.size { marks[i - 1].at <= marks[i].at }
+  claim every place in marks[passed - 1].at..marks[passed].at, district: District {
+    balance_at(marks, district, place) == total(marks[..passed], district)
   }
 }

@@ -54,8 +54,19 @@ fn read(source: Str, names: [Text]) -> Map<Text, Set<District>> {
 
 // Splits the members into the sets that are linked to each other, through members alone.
 fn linked_parts(members: Set<Size>, beside: [List<Size>]) -> List<List<Size>> {
+  claim every part in result { is_whole_part(part, members, beside) }
+  claim every member in members { result.any(part => part.has(member)) }
+
+  // So there's a second part only if no link leads to it from the first.
+  claim every j in 0..result.size, i in 0..j { not result[i].has(result[j][0]) }
+
   var parts = List<List<Size>>(), placed = Set<Size>()
-  for member in members.keys() {
+  for done, member in members.keys() {
+    invariant every part in parts { is_whole_part(part, members, beside) }
+    invariant every other: Size { placed.has(other) == parts.any(part => part.has(other)) }
+    invariant every earlier in members.keys()[..done] { placed.has(earlier) }
+    invariant every j in 0..parts.size, i in 0..j { not parts[i].has(parts[j][0]) }
+
     if placed.has(member) { continue }
     part = linked_to(member, members, beside)
     placed.extend(part)
@@ -66,9 +77,25 @@ fn linked_parts(members: Set<Size>, beside: [List<Size>]) -> List<List<Size>> {
 }
 
 fn linked_to(start: Size, members: Set<Size>, beside: [List<Size>]) -> List<Size> {
+  require members.has(start)
+  claim is_whole_part(result, members, beside) and result[0] == start
+
   var part: List<Size> = [start], seen = Set<Size>.of([start]), done = 0
   while done < part.size {
-    for next in beside[part[done]] {
+    invariant 0 <= done <= part.size and is_linked(part, members, beside) and part[0] == start
+    invariant every other: Size { seen.has(other) == part.has(other) }
+    invariant every i in 0..done { has_all_beside(part, part[i], members, beside) }
+
+    current = part[done]
+    for tried, next in beside[current] {
+      invariant done < part.size and part[done] == current
+      invariant is_linked(part, members, beside) and part[0] == start
+      invariant every other: Size { seen.has(other) == part.has(other) }
+      invariant every i in 0..done { has_all_beside(part, part[i], members, beside) }
+      invariant every other in beside[current][..tried] {
+        part.has(other) or not members.has(other)
+      }
+
       if members.has(next) and not seen.has(next) {
         seen.add(next)
         part.push(next)
@@ -79,4 +106,27 @@ fn linked_to(start: Size, members: Set<Size>, beside: [List<Size>]) -> List<Size
   }
 
   part
+}
+
+// Whether these members are linked to each other, and to no member that's left out.
+spec fn is_whole_part(part: [Size], members: Set<Size>, beside: [List<Size>]) -> Bool {
+  is_linked(part, members, beside)
+    and every member in part { has_all_beside(part, member, members, beside) }
+}
+
+// Whether each member after the first is beside an earlier one.
+spec fn is_linked(part: [Size], members: Set<Size>, beside: [List<Size>]) -> Bool {
+  part.size > 0 and every member in part { members.has(member) } and every j in 1..part.size {
+    any i in 0..j { part[i] < beside.size and beside[part[i]].has(part[j]) }
+  }
+}
+
+spec fn has_all_beside(
+  part: [Size],
+  member: Size,
+  members: Set<Size>,
+  beside: [List<Size>],
+) -> Bool {
+  member < beside.size
+    and every other in beside[member] { part.has(other) or not members.has(other) }
 }

@@ -22,10 +22,7 @@ pub fn color(count: Size, pairs: [Pair]) -> List<Color> {
 
   var painting = Painting.new(count, pairs), palette: Size = 0
   var search = Search { rng: random.new(1), steps_left: base_steps + steps_per_pair * pairs.size }
-  spec neighbors = painting.neighbors
   for district in easiest_last(painting.neighbors) {
-    invariant painting.neighbors == neighbors
-
     search.make_room(edit painting, district, palette)
     palette = max(palette, painting.paint(district) + 1)
   }
@@ -144,7 +141,6 @@ fn Painting.swap_chain(edit self, start: District, b: Color, limit: Int, edit st
   a = @colors[start] else return
   chain = @chain(start, a, b, limit, edit steps_left) else return
   for district in chain {
-    invariant @colors.size == (old @colors).size
     invariant every i in 0..@colors.size {
       was = (old @colors)[i]
       @colors[i]

@@ -44,15 +44,7 @@ pub fn neighbor_lists(count: Size, pairs: [Pair]) -> List<List<District>> {
   }
 
   var lists = List.filled(count, List<District>())
-  for done, (first, second) in pairs {
-    invariant lists.size == count
-    invariant every pair in pairs[..done] { pair.0 < count and pair.1 < count }
-    invariant every a in 0..count {
-      every b: District {
-        lists[a].has(b) == (pairs[..done].has((a, b)) or pairs[..done].has((b, a)))
-      }
-    }
-
+  for (first, second) in pairs {
     lists[first].push(second)
     lists[second].push(first)
   }

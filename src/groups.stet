@@ -62,10 +62,8 @@ fn linked_parts(members: Set<Size>, beside: [List<Size>]) -> List<List<Size>> {
 
   var parts = List<List<Size>>(), placed = Set<Size>()
   for done, member in members.keys() {
-    invariant every part in parts { is_whole_part(part, members, beside) }
     invariant every other: Size { placed.has(other) == parts.any(part => part.has(other)) }
     invariant every earlier in members.keys()[..done] { placed.has(earlier) }
-    invariant every j in 0..parts.size, i in 0..j { not parts[i].has(parts[j][0]) }
 
     if placed.has(member) { continue }
     part = linked_to(member, members, beside)
@@ -83,12 +81,10 @@ fn linked_to(start: Size, members: Set<Size>, beside: [List<Size>]) -> List<Size
   var part: List<Size> = [start], seen = Set<Size>.of([start]), done = 0
   while done < part.size {
     invariant 0 <= done <= part.size and is_linked(part, members, beside) and part[0] == start
-    invariant every other: Size { seen.has(other) == part.has(other) }
     invariant every i in 0..done { has_all_beside(part, part[i], members, beside) }
 
     current = part[done]
     for tried, next in beside[current] {
-      invariant done < part.size and part[done] == current
       invariant is_linked(part, members, beside) and part[0] == start
       invariant every other: Size { seen.has(other) == part.has(other) }
       invariant every i in 0..done { has_all_beside(part, part[i], members, beside) }

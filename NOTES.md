@@ -22,3 +22,27 @@
    outside.
 6. A group is said to hang together exactly when shared borders link all of its districts.
 7. A map whose outlines overlap is refused, and never given an answer.
+
+## Other rules
+- Parts of a district that share a border are one piece, and parts that only touch are two. The
+  largest piece is the main one, and the rest are detached. In a tie, the westernmost is.
+- A piece or a gap is located by its westernmost corner, and then its southernmost. A corner contact
+  is listed once, at the first such point where the two touch.
+- A way out may cross gaps but can't slip through a corner, so an island in a district's lake is
+  surrounded. A whole district is surrounded when one other district surrounds all of its pieces.
+  Where several do, the innermost is named.
+- A ring may run either way round, and has to be closed and have at least four positions. Repeated
+  corners, spikes with no width and heights are ignored. A district with no area is refused.
+- A district whose own polygons overlap is refused too, and so is a ring that crosses itself. The
+  exception is a ring that crosses itself only at corners of the map, and still goes once round all
+  that it encloses.
+- A coordinate may have 100 digits on each side of the decimal point, since 1e999999999 would fill
+  the memory. The JSON reader takes files of up to 1 GiB.
+- A name is text or a number that isn't blank, and names match exactly. Districts are listed by
+  name, with "Ward 2" before "Ward 10", and no result depends on the order of the features.
+- A district may be in several groups or in none. A groups file is refused if it has no rows, a
+  blank group or a district that isn't on the map.
+- Lengths and areas are shown to six digits, or to the whole unit if they're larger than that.
+- In the CSV table, a name that a spreadsheet would run as a formula gets a ' before it.
+- An output file that's also an input, or the other output, is refused.
+- A piece is labeled in the picture if its name fits. Every district has its name as a tooltip.

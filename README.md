@@ -1,4 +1,88 @@
 # Who Borders Whom
 
-`borders` finds the true neighbors among district outlines whose corners don't match. It's being
-built: SPEC.md says what it will do, and NOTES.md has its rules.
+`borders` reads district outlines whose corners needn't match, and finds which districts really
+share a border. It lists corner contacts, enclaves, detached pieces and gaps, checks whether
+proposed groups hang together, and draws a map in few colors on which neighbors differ.
+
+## Running it
+
+    stet build    # writes tmp/main
+    tmp/main example/county.geojson --groups example/groups.csv --table tmp/neighbors.csv --map tmp/county.svg
+
+That prints:
+
+    8 districts, 13 pairs of neighbors, 4 colors
+
+    Neighbors, with the length of each shared border:
+      Abbey      color 1  Northmoor (11.6323)
+      Eastgate   color 2  Harbor (9.05539), Midtown (6.57647), Northmoor (6.08276)
+      Harbor     color 1  Eastgate (9.05539), Midtown (1), Northmoor (9.56155), Old Mill (3.16228)
+      Midtown    color 4  Eastgate (6.57647), Harbor (1), Northmoor (9.12414), Old Mill (4), Westfield (5.09902)
+      Northmoor  color 3  Abbey (11.6323), Eastgate (6.08276), Harbor (9.56155), Midtown (9.12414), Westfield (6.08276)
+      Old Mill   color 2  Harbor (3.16228), Midtown (4), Southbank (5.09902)
+      Southbank  color 3  Old Mill (5.09902), Westfield (6.08276)
+      Westfield  color 1  Midtown (5.09902), Northmoor (6.08276), Southbank (6.08276)
+
+    Touching only at corners:
+      Midtown and Southbank   at (7, 6)
+      Old Mill and Westfield  at (7, 6)
+
+    Surrounded by another district:
+      Abbey  inside Northmoor
+
+    Districts with detached pieces:
+      Harbor  main      area 42    at (13, 0)
+      Harbor  detached  area 6.75  at (24, 1)
+      Harbor  detached  area 5.5   at (16, 15)  inside Northmoor
+
+    Gaps that no district covers:
+      area 8.5  at (11, 4)  beside Harbor, Midtown, Old Mill
+
+    Groups:
+      Uplands  hangs together
+      Coast    hangs together, but its land is in 3 pieces
+      Center   falls into 2 parts: Midtown | Southbank
+
+| Argument | Meaning |
+|-|-|
+| `OUTLINES` | A GeoJSON FeatureCollection of Polygons and MultiPolygons, or `-` for standard input |
+| `--name PROPERTY` | The property that names each district, `name` by default. Features with the same name are one district |
+| `--groups FILE` | Checks the groups in a CSV file with the columns `group` and `district` |
+| `--table FILE` | Saves the neighbor table as CSV: `district,neighbor,shared_length`, with each pair both ways round |
+| `--map FILE` | Saves the colored map as SVG |
+
+It exits with 0, with 1 if a group falls apart (as one does above), with 2 for bad input or
+arguments, and with 3 if an output can't be written.
+
+Coordinates are used exactly as they're written, with no tolerance. A map whose outlines overlap is
+refused, with the place of one overlap. If two districts that you expected to be neighbors aren't,
+look for a thin gap between them in the report. The map is taken to be flat, so lengths and areas
+are in the file's own unit. Project longitudes and latitudes first if those or the picture's
+proportions matter.
+
+A file of 100 MB with 111,000 districts took 6 seconds and 500 MB of memory.
+
+## What's proved
+
+- The test of which side of a line a point is on is exact, for numbers of any size.
+- Along one line, every stretch of border that's found has a positive length and has the districts
+  that the line's edges put there. None is missed, and none ends at a corner where nothing changes.
+- Two districts are recorded as neighbors exactly when one of the borders that were found runs
+  between them, and such a pair is never also recorded as a corner contact.
+- Each district gets one color number, and none of those borders has the same number on both sides.
+- Given its members and who borders whom, a group is split into parts that leave out no member, are
+  each linked inside, and have no link to a member outside. There's a second part only if the first
+  can't reach it.
+
+## What's only tested
+
+The rest is tested, mostly against slow models on random maps, and on a wall of 100,000 districts:
+
+- Reading the files, grouping edges by their lines, and building borders and pieces from the
+  stretches. So the whole way from outlines to neighbors is tested, and only its middle is proved.
+- That extra corners along straight edges leave the report and the picture the same, byte for byte.
+- Finding overlaps, corner contacts, enclaves, detached pieces and gaps, and all lengths and areas.
+- That the report, the table and the picture show what was found, with one fill for all of a
+  district's pieces and a different fill for each color number.
+- That the colors are few. The tested maps of one-piece districts take at most four, but the search
+  doesn't promise the fewest, and districts in several pieces can need more.

@@ -29,6 +29,10 @@ pub fn overlap(near: Point, a: District, b: District) -> Overlap {
 data Mark { at: Corner, district: District, step: Step }
 type Step = Int where -1 <= it <= 1
 
+// An overlap that shows on one line: from `at` on, two edges have their land on the same side.
+data Clash { at: Corner, first: District, second: District }
+Clash is Ordered
+
 // Returns the stretches in the order of their starts.
 pub fn find(map: Outlines) -> List<Stretch> fails Overlap {
   var lines = Map<Line, List<Mark>>()
@@ -46,10 +50,18 @@ pub fn find(map: Outlines) -> List<Stretch> fails Overlap {
     }
   }
 
-  var stretches = List<Stretch>()
+  var stretches = List<Stretch>(), clashes = List<Clash>()
   for _, edit marks in lines {
     marks.sort_by_int(mark => mark.at)
-    stretches.append(match_line(marks, map.points))
+    stretches.append(match_line(marks) catch clash {
+      clashes.push(clash)
+      continue
+    })
+  }
+
+  // The lines are in the order of the input, which mustn't choose the overlap that's reported.
+  if clashes.min() is some(clash) {
+    fail overlap(map.points[clash.at], clash.first, clash.second)
   }
 
   stretches.sort_by_int(stretch => stretch.from)
@@ -67,7 +79,7 @@ fn is_counterclockwise(ring: Ring, points: [Point]) -> Bool {
 }
 
 // Takes the marks of one line, in their order along it.
-fn match_line(marks: [Mark], points: [Point]) -> List<Stretch> fails Overlap {
+fn match_line(marks: [Mark]) -> List<Stretch> fails Clash {
   require every i in 1..marks.size { marks[i - 1].at <= marks[i].at }
 
   // Each stretch has a length, and has the sides that the edges give it all along that length.
@@ -100,7 +112,7 @@ fn match_line(marks: [Mark], points: [Point]) -> List<Stretch> fails Overlap {
     proof balance_between_marks(marks, i)
     if mark.at == marks[i].at or balances.is_empty() { continue }
 
-    sides = sides_of(balances, points[mark.at])
+    sides = sides_of(balances) else fail first_clash(balances, mark.at)
     add_stretch(edit stretches, Stretch { from: mark.at, to: marks[i].at, sides })
   }
 
@@ -117,24 +129,36 @@ fn add_mark(edit balances: Map<District, Int>, mark: Mark) {
   }
 }
 
-// Each side of a line has room for one district.
-fn sides_of(balances: Map<District, Int>, near: Point) -> Sides fails Overlap {
+// Each side of a line has room for one district. Returns none if they don't fit.
+fn sides_of(balances: Map<District, Int>) -> Sides? {
   require every _, balance in balances { balance != 0 }
-  claim if succeeds {
-    every district: District { result.balance(district) == (balances.get(district) else 0) }
+  claim if result is some(found) {
+    every district: District { found.balance(district) == (balances.get(district) else 0) }
   }
 
-  claim if succeeds and not balances.is_empty() { result.left != result.right }
+  claim if result is some(found) and not balances.is_empty() { found.left != found.right }
 
   var sides = Sides { left: none, right: none }
   for district, balance in balances {
-    if balance.abs() > 1 { fail overlap(near, district, district) }
     edit side = if balance > 0 { sides.left } else { sides.right }
-    if side is some(other) { fail overlap(near, other, district) }
+    if balance.abs() > 1 or side is not none { return none }
     side = district
   }
 
   sides
+}
+
+// Goes through the districts in order, since the Map's own order depends on where the corners are.
+fn first_clash(balances: Map<District, Int>, at: Corner) -> Clash {
+  districts = balances.keys().sorted()
+  for i, second in districts {
+    if balances[second].abs() > 1 { return Clash { at, first: second, second } }
+    for first in districts[..i] {
+      if balances[first] == balances[second] { return Clash { at, first, second } }
+    }
+  }
+
+  panic("some side has too many districts")
 }
 
 // Lengthens the last stretch instead, if the new one carries it on.

@@ -54,3 +54,14 @@ test "two edges on the same side of a line are an overlap" {
   expect describe(["A: 0,0 4,0 0,4", "B: 2,0 6,0 6,4"]) fails Overlap { first: 0, second: 1, .. }
   expect describe(["A: 0,0 4,0 0,4", "A: 0,0 4,0 0,4"]) fails Overlap { first: 0, second: 0, .. }
 }
+
+test "of several overlaps, the first is reported, however the outlines are written" {
+  triangle = each("0,0 2,0 0,2", "2,0 0,2 0,0", "1,1 0,2 0,0 2,0")
+  names = each(["A", "B", "C"], ["C", "B", "A"], ["C", "A", "B"])
+  _ = describe(names.map(name => "{name}: {triangle}")) catch Overlap(found) {
+    expect found == overlap(Point.of(0, 0), 0, 1)
+    return
+  }
+
+  panic("the overlap was accepted")
+}

@@ -52,7 +52,7 @@ pub fn of(take map: Outlines) -> Atlas fails BadMap {
 
 fn describe(overlap: Overlap, map: Outlines) -> Text {
   (first, second) = (map.names[overlap.first], map.names[overlap.second])
-  place = map.scale.place(overlap.near)
+  place = map.scale.position(overlap.near)
   if overlap.first == overlap.second {
     "{first} overlaps itself, or has a hole outside it, near {place}"
   } else {

@@ -63,23 +63,32 @@ pub fn Line.through(from: Point, to: Point) -> Line {
   Line { dx, dy, offset: dx.mul(from.y).sub(dy.mul(from.x)) }
 }
 
-// Where two edges cross. If that's between whole numbers, `near` is less than a unit from it.
-pub data Crossing { near: Point, is_exact: Bool }
+// An exact position that may be between whole numbers: (x / divisor, y / divisor).
+pub data Place { x: Integer, y: Integer, divisor: Integer } where divisor.sign() > 0
+
+pub fn Point.place(self) -> Place { Place { x: @x, y: @y, divisor: Integer.from_int(1) } }
+
+// Returns none if the place is between whole numbers.
+pub fn Place.point(self) -> Point? {
+  (x, y) = (divide(@x, @divisor), divide(@y, @divisor))
+  if not x.remainder.is_zero() or not y.remainder.is_zero() { return none }
+  Point { x: x.quotient, y: y.quotient }
+}
 
 // Returns where the edge from a to b crosses the one from c to d. Edges that only touch, or that
 // run along one line, don't cross.
-pub fn crossing(a: Point, b: Point, c: Point, d: Point) -> Crossing? {
+pub fn crossing(a: Point, b: Point, c: Point, d: Point) -> Place? {
   at_a = doubled_area(c, d, a)
   at_b = doubled_area(c, d, b)
   if at_a.sign() * at_b.sign() >= 0 { return none }
   if doubled_area(a, b, c).sign() * doubled_area(a, b, d).sign() >= 0 { return none }
 
-  whole = at_a.sub(at_b)
-  x = divide(b.x.mul(at_a).sub(a.x.mul(at_b)), whole)
-  y = divide(b.y.mul(at_a).sub(a.y.mul(at_b)), whole)
-  Crossing {
-    near: Point { x: x.quotient, y: y.quotient },
-    is_exact: x.remainder.is_zero() and y.remainder.is_zero(),
+  // Each end weighs as much as the other is far from the second edge.
+  (a_weight, b_weight) = (at_b.abs(), at_a.abs())
+  Place {
+    x: a.x.mul(a_weight).add(b.x.mul(b_weight)),
+    y: a.y.mul(a_weight).add(b.y.mul(b_weight)),
+    divisor: a_weight.add(b_weight),
   }
 }
 

@@ -49,10 +49,10 @@ test "a point that floats would put on a line is beside it" {
 
 test "edges cross only where each passes through the other" {
   (a, b) = (point((0, 0)), point((4, 4)))
-  expect crossing(a, b, point((0, 4)), point((4, 0)))
-    == Crossing { near: point((2, 2)), is_exact: true }
-  expect crossing(a, b, point((0, 3)), point((3, 0)))
-    == Crossing { near: point((1, 1)), is_exact: false }
+  expect crossing(a, b, point((0, 4)), point((4, 0)))?.point() == point((2, 2))
+  between = crossing(a, b, point((0, 3)), point((3, 0))) else panic("they cross")
+  expect between.point() is none
+  expect between.x.divide_to_float(between.divisor) == 1.5 and between.y == between.x
   expect crossing(a, b, point((0, 4)), point((2, 2))) is none
   expect crossing(a, b, point((0, 4)), point((1, 3))) is none
   expect crossing(a, b, point((1, 1)), point((3, 3))) is none

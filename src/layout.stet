@@ -107,7 +107,7 @@ fn check_sides(below: District?, leaving: [Stretch], corner: Point) {
   for stretch in leaving {
     if stretch.sides.right != found {
       claimed = stretch.sides.right else stretch.district()
-      fail overlap(corner, found else claimed, claimed)
+      fail overlap(corner.place(), found else claimed, claimed)
     }
 
     found = stretch.sides.left
@@ -125,12 +125,13 @@ fn Sweep.check_crossing(self, position: Size, points: [Point]) {
     points[upper.from],
     points[upper.to],
   ) else return
-  at = points.partition_point(point => point.is_before(crossing.near))
-  if crossing.is_exact and points[at] == crossing.near { return }
+  if crossing.point() is some(whole) {
+    if points[points.partition_point(point => point.is_before(whole))] == whole { return }
+  }
 
   first = lower.district()
   others = [upper.sides.left, upper.sides.right, lower.sides.right].filter_map(side => side)
-  fail overlap(crossing.near, first, others.first_where(other => other != first) else first)
+  fail overlap(crossing, first, others.first_where(other => other != first) else first)
 }
 
 // Gives merged regions one number, and adds up the areas.

@@ -155,6 +155,13 @@ test "a map that can't be trusted is refused" with scenarios {
   })
 }
 
+test "a crossing's place doesn't depend on the digits that other corners have" with scenarios {
+  square = each("A: 0,0 4,0 4,4 0,4", "A: 0,0 0.001,0 4,0 4,4 0,4")
+  with_map([square, "B: -1,1 3,2 -1,2"], () => {
+    expect run_command("in") == refusal("A and B overlap near (0, 1.25)")
+  })
+}
+
 test "a damaged file is answered or refused" (position: u16, new_byte: u8?) with scenarios {
   var input = copy map_json(town()).bytes
   index = Int(position) % input.size

@@ -1,6 +1,6 @@
 // The districts' outlines as they were drawn, with every corner at a whole-number point.
 import big { Integer }
-import ./geometry { Point }
+import ./geometry { Place, Point }
 
 // A district is known by its position in `Outlines.names`, and a corner by its position in
 // `Outlines.points`.
@@ -27,7 +27,10 @@ pub fn Scale.area(self, doubled: Integer) -> F64 {
   to_float(doubled, power_of_ten(2 * @places).mul_int(2))
 }
 
-pub fn Scale.place(self, point: Point) -> Text { "({@length(point.x)}, {@length(point.y)})" }
+pub fn Scale.position(self, place: Place) -> Text {
+  unit = power_of_ten(@places).mul(place.divisor)
+  "({to_float(place.x, unit)}, {to_float(place.y, unit)})"
+}
 
 fn to_float(dividend: Integer, divisor: Integer) -> F64 {
   dividend.divide_to_float(divisor) else panic("a coordinate's digits are limited as it's read")

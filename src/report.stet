@@ -80,7 +80,7 @@ pub fn neighbor_csv(found: Atlas) -> Text {
 fn corner_rows(found: Atlas) -> List<List<Text>> {
   map = found.map
   found.corner_contacts.keys().sorted().map(pair => {
-    place = map.scale.place(map.points[found.corner_contacts[pair]])
+    place = map.scale.position(map.points[found.corner_contacts[pair]].place())
     ["{map.names[pair.0]} and {map.names[pair.1]}", "at {place}"]
   })
 }
@@ -145,7 +145,7 @@ fn describe(verdict: Verdict, names: [Text]) -> Text {
 fn area_and_place(found: Atlas, id: RegionId) -> List<Text> {
   (map, region) = (found.map, found.plan.regions[id])
   area = map.scale.area(region.doubled_area)
-  ["area {amount(area)}", "at {map.scale.place(map.points[region.corner])}"]
+  ["area {amount(area)}", "at {map.scale.position(map.points[region.corner].place())}"]
 }
 
 // Keeps six digits, or all of those before the point, so a tiny amount never shows as 0.

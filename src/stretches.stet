@@ -1,7 +1,7 @@
 // Groups the outlines' edges by their exact lines, and matches the parts that run side by side.
 // What comes out has forgotten where the corners along a straight border were.
 import big { Integer }
-import ./geometry { Line, Point }
+import ./geometry { Line, Place, Point }
 import ./outlines { Corner, District, Outlines, Ring }
 
 // Who is on each hand, for someone who walks from an earlier corner to a later one.
@@ -17,9 +17,9 @@ pub fn Stretch.district(self) -> District {
 
 // Two districts cover the same land. If they're the same district, its outline covers some land
 // twice, crosses itself or has a hole outside it.
-pub data Overlap { near: Point, first: District, second: District }
+pub data Overlap { near: Place, first: District, second: District }
 
-pub fn overlap(near: Point, a: District, b: District) -> Overlap {
+pub fn overlap(near: Place, a: District, b: District) -> Overlap {
   Overlap { near, first: min(a, b), second: max(a, b) }
 }
 
@@ -61,7 +61,7 @@ pub fn find(map: Outlines) -> List<Stretch> fails Overlap {
 
   // The lines are in the order of the input, which mustn't choose the overlap that's reported.
   if clashes.min() is some(clash) {
-    fail overlap(map.points[clash.at], clash.first, clash.second)
+    fail overlap(map.points[clash.at].place(), clash.first, clash.second)
   }
 
   stretches.sort_by_int(stretch => stretch.from)

@@ -59,7 +59,7 @@ test "of several overlaps, the first is reported, however the outlines are writt
   triangle = each("0,0 2,0 0,2", "2,0 0,2 0,0", "1,1 0,2 0,0 2,0")
   names = each(["A", "B", "C"], ["C", "B", "A"], ["C", "A", "B"])
   _ = describe(names.map(name => "{name}: {triangle}")) catch Overlap(found) {
-    expect found == overlap(Point.of(0, 0), 0, 1)
+    expect found == overlap(Point.of(0, 0).place(), 0, 1)
     return
   }
 

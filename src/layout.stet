@@ -30,7 +30,7 @@ pub fn of(map: Outlines) -> Layout fails Overlap {
   for corner in 0..map.points.size {
     first = started
     while started < all.size and all[started].from == corner { started += 1 }
-    sweep.visit(corner, all[first..started], map.points)
+    sweep.visit(corner, all[first..started], map)
   }
 
   sweep.finish(map.points)
@@ -48,6 +48,7 @@ type Sweep {
   regions: List<Region>,
   merged: UnionFind = UnionFind.new(),  // regions that began apart, and turned out to be one
   borders: List<Border> = [],
+  turns: List<Bool>? = none,  // from `Outlines.turns`, which few maps need
 }
 
 fn side_of(stretch: Stretch, corner: Corner, points: [Point]) -> Side {
@@ -56,7 +57,8 @@ fn side_of(stretch: Stretch, corner: Corner, points: [Point]) -> Side {
 }
 
 // Ends the borders that reach a corner, and opens those that leave it.
-fn Sweep.visit(edit self, corner: Corner, starting: [Stretch], points: [Point]) {
+fn Sweep.visit(edit self, corner: Corner, starting: [Stretch], map: Outlines) {
+  points = map.points
   low = @open.partition_point(open => side_of(open.stretch, corner, points) == :left)
   var high = low
   while high < @open.size and side_of(@open[high].stretch, corner, points) == :on { high += 1 }
@@ -80,8 +82,8 @@ fn Sweep.visit(edit self, corner: Corner, starting: [Stretch], points: [Point]) 
 
   if leaving.is_empty() { _ = @merged.union(below, above) }
   @replace_open(low, high, leaving, above)
-  @check_crossing(low, points)
-  if not leaving.is_empty() { @check_crossing(low + leaving.size, points) }
+  @check_crossing(low, map)
+  if not leaving.is_empty() { @check_crossing(low + leaving.size, map) }
 }
 
 fn Sweep.region_below(self, position: Size) -> RegionId {
@@ -114,24 +116,31 @@ fn check_sides(below: District?, leaving: [Stretch], corner: Point) {
   }
 }
 
-// Fails if the open stretch at `position` is going to cross the one below it. If they cross at a
-// corner, as the wedges of a pinwheel may, that's left for the corner's visit to judge.
-fn Sweep.check_crossing(self, position: Size, points: [Point]) {
+// Fails if the open stretch at `position` is going to cross the one below it. If they cross where
+// an outline turns, as the wedges of a pinwheel may, that's left for the corner's visit to judge.
+fn Sweep.check_crossing(edit self, position: Size, map: Outlines) {
   if position == 0 or position == @open.size { return }
   (lower, upper) = (@open[position - 1].stretch, @open[position].stretch)
+  points = map.points
   crossing = geometry.crossing(
     points[lower.from],
     points[lower.to],
     points[upper.from],
     points[upper.to],
   ) else return
-  if crossing.point() is some(whole) {
-    if points[points.partition_point(point => point.is_before(whole))] == whole { return }
-  }
+  if crossing.point() is some(point) and @has_turn_at(point, map) { return }
 
   first = lower.district()
   others = [upper.sides.left, upper.sides.right, lower.sides.right].filter_map(side => side)
   fail overlap(crossing, first, others.first_where(other => other != first) else first)
+}
+
+// Just any corner won't do, or adding one where edges cross would get a refused map answered.
+fn Sweep.has_turn_at(edit self, point: Point, map: Outlines) -> Bool {
+  corner = map.points.partition_point(other => other.is_before(point))
+  if map.points.get(corner) != point { return false }
+  if @turns is none { @turns = map.turns() }
+  @turns is some(turns) and turns[corner]
 }
 
 // Gives merged regions one number, and adds up the areas.

@@ -41,6 +41,20 @@ test "the wedges of a pinwheel may have their edges in line" {
   expect regions(["A: 0,0 2,0 1,2", "A: 0,0 -1,2 -2,0", "A: 0,0 -1,-2 1,-2"]) == "A 2, A 2, A 2"
 }
 
+test "a corner along an edge doesn't excuse a ring that crosses itself there" {
+  middle = each("", "0,0", "0,0 0,0")
+  expect lay_out(["A: 2,0 1,2 {middle} -1,-2 1,-2 -1,2 -2,0"]) fails Overlap { .. }
+}
+
+test "a ring may pass through itself at a point where it turns" {
+  expect regions([
+    each(
+      "A: 2,0 1,2 -1,-2 1,-2 0,0 -1,2 -2,0 0,0 3,-2 3,-1 0,0",
+      "A: 0,0 0,0 3,-2 3,-1 0,0 0,0 2,0 1,2 -1,-2 1,-2 -1,2 -2,0 0,0",
+    ),
+  ]) == "A 2, A 2, A 1.5, A 2"
+}
+
 test "districts that overlap are refused" {
   other = each(
     box(2, 2, 6, 6),            // The edges cross.

@@ -17,6 +17,24 @@ pub data Outlines {
   scale: Scale,
 }
 
+// Says for each corner whether some ring turns there. Adding a corner along an edge can't change
+// that.
+pub fn Outlines.turns(self) -> List<Bool> {
+  var turns = List.filled(@points.size, false)
+  for ring in @rings {
+    var corners = copy ring.corners
+    corners.dedup()
+    for i in 1..corners.size {
+      next = corners[if i + 1 < corners.size { i + 1 } else { 1 }]
+      if geometry.side_of(@points[corners[i - 1]], @points[corners[i]], @points[next]) != :on {
+        turns[corners[i]] = true
+      }
+    }
+  }
+
+  turns
+}
+
 // A point's coordinates are those of the input, with the decimal point moved `places` to the right.
 pub data Scale { places: Size }
 

@@ -37,12 +37,31 @@ pub fn side_of(from: Point, to: Point, point: Point) -> Side {
   claim (result == :left) == (shoelace(from, to, point) > 0)
   claim (result == :right) == (shoelace(from, to, point) < 0)
 
-  sign = doubled_area(from, to, point).sign()
-  if sign > 0 { :left } else if sign < 0 { :right } else { :on }
+  if small_doubled_area(from, to, point) is some(area) {
+    return if area > 0 { :left } else if area < 0 { :right } else { :on }
+  }
+
+  area = doubled_area(from, to, point)
+  if area.is_zero() { :on } else if area.negative { :right } else { :left }
+}
+
+// Most maps' coordinates are this small, and arithmetic on those needn't allocate.
+type Small = Int where -(1 << 62) < it < 1 << 62
+
+fn small(number: Integer) -> Small? { Small.of(try number.to_int()) }
+
+fn small_doubled_area(a: Point, b: Point, c: Point) -> i128? {
+  claim if result is some(area) { area == shoelace(a, b, c) }
+
+  (x, y) = (try small(a.x), try small(a.y))
+  (bx, by) = ((try small(b.x)) - x, (try small(b.y)) - y)
+  (cx, cy) = ((try small(c.x)) - x, (try small(c.y)) - y)
+  i128(bx) * i128(cy) - i128(by) * i128(cx)
 }
 
 // The textbook's formula for twice a triangle's signed area.
 spec fn shoelace(a: Point, b: Point, c: Point) -> Int {
+  opaque
   a.x.value() * (b.y.value() - c.y.value())
     + b.x.value() * (c.y.value() - a.y.value())
     + c.x.value() * (a.y.value() - b.y.value())
@@ -78,18 +97,20 @@ pub fn Place.point(self) -> Point? {
 // Returns where the edge from a to b crosses the one from c to d. Edges that only touch, or that
 // run along one line, don't cross.
 pub fn crossing(a: Point, b: Point, c: Point, d: Point) -> Place? {
-  at_a = doubled_area(c, d, a)
-  at_b = doubled_area(c, d, b)
-  if at_a.sign() * at_b.sign() >= 0 { return none }
-  if doubled_area(a, b, c).sign() * doubled_area(a, b, d).sign() >= 0 { return none }
+  if not passes_between(c, d, a, b) or not passes_between(a, b, c, d) { return none }
 
   // Each end weighs as much as the other is far from the second edge.
-  (a_weight, b_weight) = (at_b.abs(), at_a.abs())
+  (a_weight, b_weight) = (doubled_area(c, d, b).abs(), doubled_area(c, d, a).abs())
   Place {
     x: a.x.mul(a_weight).add(b.x.mul(b_weight)),
     y: a.y.mul(a_weight).add(b.y.mul(b_weight)),
     divisor: a_weight.add(b_weight),
   }
+}
+
+// Whether the line through `from` and `to` has one of the two points on each side.
+fn passes_between(from: Point, to: Point, one: Point, other: Point) -> Bool {
+  (side_of(from, to, one), side_of(from, to, other)) is (:left, :right) | (:right, :left)
 }
 
 fn divide(dividend: Integer, divisor: Integer) -> big.Division {

@@ -1,5 +1,5 @@
-type Small = Int where -4 <= it <= 4
-type Spot = (Small, Small)
+type Near = Int where -4 <= it <= 4
+type Spot = (Near, Near)
 
 fn point(spot: Spot) -> Point { Point.of(spot.0, spot.1) }
 
@@ -43,7 +43,8 @@ test "both halves of an edge have its Line, at any size" (
 }
 
 test "a point that floats would put on a line is beside it" {
-  far = Point.of(1 << 60, (1 << 60) + 1)
+  x = each(1 << 60, (1 << 62) - 2, 1 << 62, Int.max_value() - 1)
+  far = Point.of(x, x + 1)
   expect side_of(Point.of(0, 0), far, Point.of(1, 1)) == :right
 }
 

@@ -33,9 +33,9 @@
   Where several do, the innermost is named.
 - A ring may run either way round, and has to be closed and have at least four positions. Repeated
   corners, spikes with no width and heights are ignored. A district with no area is refused.
-- A district whose own polygons overlap is refused too, and so is a ring that crosses itself. The
-  exception is a ring that crosses itself only at points where some outline turns, and still goes
-  once round all that it encloses.
+- A district whose own polygons overlap is refused too, and so are a hole that's outside its own
+  polygon and a ring that crosses itself. A ring may pass through itself at a point where it turns,
+  if it still goes once round all that it encloses.
 - A coordinate may have 100 digits on each side of the decimal point, since 1e999999999 would fill
   the memory. The JSON reader takes files of up to 1 GiB.
 - A name is text or a number that isn't blank, and names match exactly. Districts are listed by

@@ -25,6 +25,26 @@ pub data Border { from: Corner, to: Corner, left: RegionId, right: RegionId }
 pub data Layout { regions: List<Region>, borders: List<Border> }
 
 pub fn of(map: Outlines) -> Layout fails Overlap {
+  plan = sweep_across(map)
+  check_parts(map)
+  plan
+}
+
+// A sweep sees only the sum of a district's rings, in which a stray hole or a twisted ring could
+// cancel an overlap. So each part is also swept by itself.
+fn check_parts(map: Outlines) {
+  var overlaps = List<Overlap>()
+  for part in map.parts() {
+    _ = sweep_across(map.only(part)) catch found { overlaps.push(found) }
+  }
+
+  // Any choice will do that doesn't depend on the order of the input.
+  if overlaps.min_by(found => (found.first, map.scale.position(found.near))) is some(first) {
+    fail first
+  }
+}
+
+fn sweep_across(map: Outlines) -> Layout fails Overlap {
   all = stretches.find(map)
   var sweep = Sweep { regions: [new_region(none, 0)] }, started = 0
   for corner in 0..map.points.size {

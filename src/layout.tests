@@ -1,6 +1,9 @@
+import random
+import ./contacts
 import ./geojson
-import ./mosaic { Mosaic, random_mosaic }
+import ./mosaic { Mosaic, Shape, random_mosaic }
 import ./samples { box, map_json }
+import ./scribbles
 
 fn lay_out(shapes: [Text]) -> Layout { of(geojson.read(map_json(shapes), "name")) }
 
@@ -41,6 +44,10 @@ test "the wedges of a pinwheel may have their edges in line" {
   expect regions(["A: 0,0 2,0 1,2", "A: 0,0 -1,2 -2,0", "A: 0,0 -1,-2 1,-2"]) == "A 2, A 2, A 2"
 }
 
+test "a ring that crosses itself is refused, even if it covers no land twice" {
+  expect lay_out(["A: 0,3 4,0 2,0 1,3 2,2 0,2"]) fails Overlap { first: 0, second: 0, .. }
+}
+
 test "a corner along an edge doesn't excuse a ring that crosses itself there" {
   middle = each("", "0,0", "0,0 0,0")
   expect lay_out(["A: 2,0 1,2 {middle} -1,-2 1,-2 -1,2 -2,0"]) fails Overlap { .. }
@@ -77,6 +84,23 @@ test "an outline that crosses itself, or has a hole outside it, is refused" {
   expect lay_out(["A: {outline}"]) fails Overlap { first: 0, second: 0, .. }
 }
 
+test "one mistake in a district's outlines doesn't cancel another" {
+  twisted = "1,1 3,3 7,7 7,0 3,3 1,4"
+  shapes = each<List<Text>>(
+    // The stray hole would hide that B is on top of A.
+    ["A: {box(0, 0, 9, 9)}", "B: 20,0 21,0 20,1 / 1,1 2,1 1,2", "B: 1,1 2,1 1,2"],
+    ["B: {box(0, 0, 9, 9)}", "B: 20,0 21,0 20,1 / 1,1 2,1 1,2", "A: 1,1 2,1 1,2"],
+    ["A: 1,1 3,3 1,4", "B: {twisted}", "B: 1,1 3,3 1,4"],
+    ["A: 20,0 21,0 20,1", "B: 0,0 9,0 0,9 0,0 2,1 1,2 / 0,0 2,1 1,2"],
+  )
+  expect lay_out(shapes) fails Overlap { first: 1, second: 1, .. }
+}
+
+test "a district may have an island in its own lake" {
+  expect regions(["A: {box(0, 0, 9, 9)} / {box(1, 1, 8, 8)}", "A: {box(2, 2, 7, 7)} / 3,3 5,3 3,5"])
+    == "A 32, gap 24, A 23, gap 2"
+}
+
 test "a map with no districts has only the outside" { expect regions([]) == "" }
 
 test "a mosaic's regions are the model's pieces and gaps" (seed: u64, drawing: u64) {
@@ -101,5 +125,25 @@ test "a mosaic with one shape too many is refused" (seed: u64, drawing: u64) {
   for misfit in model.misfits.first_items(4) {
     crowded = Mosaic { ..model, shapes: model.shapes + [misfit] }
     expect lay_out(crowded.drawn(drawing)) fails Overlap { .. }
+  }
+}
+
+test "scribbles are refused at a place where they overlap, and only if they do" (seed: u64) {
+  var rng = random.new(seed), shapes = List<Shape>()
+  for _ in 0..20 {
+    var tried = scribbles.with_another_ring(shapes, edit rng)
+    if rng.below(2) == 0 { tried = scribbles.with_another_ring(tried, edit rng) }
+    map = geojson.read(map_json(scribbles.written(tried)), "name")
+    plan = of(map) catch Overlap { near, .. } {
+      [x, y] = [near.x, near.y].filter_map(scaled => scaled.divide_to_float(near.divisor))
+        else panic("both are small")
+      expect scribbles.has_overlap_at(tried, (x, y)) or scribbles.has_knot_at(tried, (x, y))
+      continue
+    }
+
+    expect not scribbles.has_overlap(tried)
+    pairs = contacts.neighbors(map, plan).map(((a, b), _) => map.names[a] + map.names[b])
+    expect pairs.sorted() == scribbles.neighbors(tried)
+    shapes = tried
   }
 }

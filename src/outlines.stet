@@ -13,8 +13,40 @@ pub data Ring { district: District, is_hole: Bool, corners: List<Corner> }
 pub data Outlines {
   names: List<Text>,    // in order, so that no result depends on the order of the input
   points: List<Point>,  // distinct, and in the order of `Point.is_before`
-  rings: List<Ring>,
+  rings: List<Ring>,    // with each hole after the ring that it's cut from
   scale: Scale,
+}
+
+// Returns each ring, and each polygon with its holes, that isn't all of its district.
+pub fn Outlines.parts(self) -> List<[Ring]> {
+  var ring_counts = List.filled(@names.size, 0)
+  for ring in @rings { ring_counts[ring.district] += 1 }
+
+  var parts = List<[Ring]>(), start = 0
+  for i, ring in @rings {
+    if not ring.is_hole { start = i }
+    if ring_counts[ring.district] > 1 { parts.push(@rings[i..i + 1]) }
+    is_last_hole = ring.is_hole and @rings.get(i + 1)?.is_hole != true
+    if is_last_hole and ring_counts[ring.district] > i + 1 - start {
+      parts.push(@rings[start..i + 1])
+    }
+  }
+
+  parts
+}
+
+// Returns a map of just one part, without the names. A hole by itself becomes land.
+pub fn Outlines.only(self, part: [Ring]) -> Outlines {
+  var used = part.flat_map(ring => ring.corners)
+  used.sort()
+  used.dedup()
+  var rings = copy part
+  rings[0].is_hole = false
+  for edit ring in rings {
+    for edit corner in ring.corners { corner = used.partition_point(other => other < corner) }
+  }
+
+  Outlines { names: [], points: used.map(corner => @points[corner]), rings, scale: @scale }
 }
 
 // Says for each corner whether some ring turns there. Adding a corner along an edge can't change

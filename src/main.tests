@@ -1,7 +1,9 @@
 // These tests run the real main on a simulated machine.
+import random
 import server/scenarios { CommandResult, run_command }
-import ./mosaic { random_mosaic }
+import ./mosaic { Mosaic, Shape, random_mosaic }
 import ./samples { box, map_json }
+import ./scribbles
 
 // Runs a test's commands on a machine that has these shapes in the file `in`.
 fn with_map(shapes: [Text], scene: fn()) {
@@ -138,6 +140,35 @@ test "extra corners and the order of the outlines change nothing" (seed: u64) wi
     expect first.exit_code == 0
     expect run_command("- --map second.svg", input: map_json(model.drawn(2))) == first
     expect scenarios.read_file("first.svg") == scenarios.read_file("second.svg")
+  })
+}
+
+test "extra corners and the order of the outlines don't change a refusal" (seed: u64)
+    with scenarios {
+  model = random_mosaic(seed)
+  with_map([], () => {
+    for count in 1..=min(model.misfits.size, 3) {
+      crowded = Mosaic { ..model, shapes: model.shapes + model.misfits[..count] }
+      first = run_command("-", input: map_json(crowded.drawn(1)))
+      expect first.exit_code == 2 and first.stderr.contains("overlap")
+      expect run_command("-", input: map_json(crowded.drawn(2))) == first
+    }
+  })
+}
+
+// Cutting the edges evenly puts many of the extra corners just where edges cross or touch.
+test "extra corners change nothing for scribbles, answered or not" (seed: u64) with scenarios {
+  var rng = random.new(seed), shapes = List<Shape>()
+  with_map([], () => {
+    for _ in 0..8 {
+      var tried = scribbles.with_another_ring(shapes, edit rng)
+      first = run_command("- --map first.svg", input: map_json(scribbles.written(tried)))
+      rng.shuffle(edit tried)
+      recut = scribbles.written(tried, parts: [2, 4, 20][rng.below(3)])
+      expect run_command("- --map second.svg", input: map_json(recut)) == first
+      expect scenarios.read_file("first.svg") == scenarios.read_file("second.svg")
+      if first.exit_code == 0 or rng.below(8) == 0 { shapes = tried }
+    }
   })
 }
 

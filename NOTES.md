@@ -30,7 +30,9 @@
   is listed once, at the first such point where the two touch.
 - A way out may cross gaps but can't slip through a corner, so an island in a district's lake is
   surrounded. A whole district is surrounded when one other district surrounds all of its pieces.
-  Where several do, the innermost is named.
+  Where several do, the innermost is named: the one that shuts each piece into a part of the land
+  that the others do. If there's no such one, it's the one that shuts in the fewest pieces and gaps
+  with them, and then the first by name.
 - A ring may run either way round, and has to be closed and have at least four positions. Repeated
   corners, spikes with no width and heights are ignored. A district with no area is refused.
 - A district whose own polygons overlap is refused too, and so are a hole that's outside its own

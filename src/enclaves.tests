@@ -1,5 +1,6 @@
+import random
 import ./geojson
-import ./mosaic { Mosaic, random_mosaic }
+import ./mosaic { Mosaic, nested_mosaic, random_mosaic }
 import ./samples { box, map_json }
 
 // Sorted lines such as "B in A" for the districts, and "B 4 in A" for the pieces, with their areas.
@@ -70,7 +71,87 @@ test "a district with one piece on the outside isn't surrounded" {
     == Found { pieces: ["B 1 in A"] }
 }
 
-// Returns the wall that leaves the pieces the least room, by trying every other district.
+test "each of a set of frames is inside the next, whatever their names" (seed: u64) {
+  var names = ["A", "B", "C", "D", "E", "F"], rng = random.new(seed)
+  rng.shuffle(edit names)
+  shapes = List.filled_by(names.size, i => "{names[i]}: {frame(i, 13 - i)}")
+  expect surrounded(shapes).districts
+    == List.filled_by(names.size - 1, i => "{names[i + 1]} in {names[i]}").sorted()
+}
+
+test "the inner wall is named, though it has the most land, the most pieces and the later name" {
+  islands = List.filled_by(9, i => "C: {box(20 + 10 * i, 0, 29 + 10 * i, 9)}")
+  shapes: List<Text> = ["A: {frame(0, 7)}", "C: {frame(1, 6)}", "B: {box(2, 2, 5, 5)}"]
+  expect surrounded(shapes + islands).districts == ["B in C"]
+}
+
+test "if each of two walls is the inner one for some piece, fewer regions decide, and then the name" {
+  shapes: List<Text> = [
+    "A: {frame(0, 7)}",
+    "B: {frame(1, 6)}",
+    "C: {box(2, 2, 5, 5)}",
+    "B: {frame(10, 19)}",
+    "A: {frame(11, 18)}",
+    "C: {box(12, 12, 17, 17)}",
+  ]
+  expect surrounded(shapes).districts == ["C in A"]
+
+  // A pond in B's first frame is inside A, but not among what B shuts in with C.
+  with_pond = shapes.map(shape => shape.replace(frame(1, 6), "{frame(1, 6)} / 1.2,2 1.8,2 1.5,3"))
+  expect surrounded(with_pond).districts == ["C in B"]
+}
+
+// Whether `named` is right for these pieces, by what "innermost" means and with nothing counted: it
+// shuts them all in, and no other district shuts each of them into a part of the same land.
+fn is_innermost(model: Mosaic, named: Text?, name: Str, pieces: [Set<Size>]) -> Bool {
+  var walls = Map<Text, List<Set<Size>>>()
+  for wall in model.names().filter(other => other != name) {
+    pockets = pieces.map(piece => model.walk(piece.keys()[0], tile => tile.owner != wall))
+    if not pockets.any(pocket => pocket.has(0)) { walls[wall] = pockets }
+  }
+
+  wall = named else return walls.is_empty()
+  pockets = walls.get(wall) else return false
+  not walls.any((other, tighter) => {
+    other != wall and List.filled_by(pieces.size, i => pockets[i].has_all(tighter[i])).all(it => it)
+  })
+}
+
+// Returns the first corner of a piece, as the program locates it.
+fn first_spot(model: Mosaic, piece: Set<Size>) -> Text {
+  spots = piece.keys().flat_map(tile => model.tiles[tile].corners).map(spot => model.slanted(spot))
+  (x, y) = spots.min() else panic("a piece has a tile")
+  "({x}, {y})"
+}
+
+test "no other wall stands between an enclave and the one that's named" (seed: u64) {
+  model = if seed % 4 == 0 { random_mosaic(seed) } else { nested_mosaic(seed) }
+  map = geojson.read(map_json(model.drawn(seed)), "name")
+  plan = layout.of(map)
+  regions = layout.pieces(plan, map.names.size)
+  found = find(plan, regions)
+  for district, name in map.names {
+    pieces = model.pieces(tile => tile.owner == name)
+    expect is_innermost(
+      model,
+      found.of_district[district].map(wall => map.names[wall]),
+      name,
+      pieces,
+    )
+    for id in regions[district] {
+      region = plan.regions[id]
+      named = found.of_region[id].map(wall => map.names[wall])
+      expect pieces.any(piece => {
+        first_spot(model, piece) == map.scale.position(map.points[region.corner].place())
+          and F64(model.area(piece)) == map.scale.area(region.doubled_area)
+          and is_innermost(model, named, name, [copy piece])
+      })
+    }
+  }
+}
+
+// Returns the wall that leaves the pieces the least room, by trying every other district. This
+// counts regions as the code does, and so also checks the choice between walls that aren't nested.
 fn innermost(model: Mosaic, name: Str, pieces: [Set<Size>], regions: [Set<Size>]) -> Text? {
   var walls = List<(Int, Text)>()
   for wall in model.names().filter(other => other != name) {

@@ -55,6 +55,27 @@ pub fn random_mosaic(seed: u64) -> Mosaic {
   mosaic
 }
 
+// Returns square frames inside each other, with a few stray tiles. Chance seldom nests shapes.
+pub fn nested_mosaic(seed: u64) -> Mosaic {
+  var rng = random.new(seed)
+  frames = 3 + rng.below(4)
+  owners: List<Text?> = ["A", "B", "C", "D", none]
+  frame_owners = List.filled_by(frames, _ => owners[rng.below(owners.size)])
+  strays_per_thousand = [0, 5, 20, 60][rng.below(4)]
+  var mosaic = Mosaic { tiles: empty_tiles(2 * frames + 1), slant: slants[rng.below(slants.size)] }
+  middle = 2 * frames + 1
+  for edit tile in mosaic.tiles {
+    (x, y) = tile.corners[2]
+    tile.owner = frame_owners.get(max((x - middle).abs(), (y - middle).abs()) / 2) else continue
+    if rng.below(1000) < strays_per_thousand { tile.owner = owners[rng.below(owners.size)] }
+    if tile.owner is some(name) {
+      mosaic.shapes.push(Shape { name, rings: [copy tile.corners] })
+    }
+  }
+
+  mosaic
+}
+
 fn square(x: Int, y: Int, width: Int, height: Int) -> List<Spot> {
   [(x, y), (x + width, y), (x + width, y + height), (x, y + height)]
 }

@@ -1,7 +1,7 @@
 // Checks whether proposed groups of districts hang together.
 import csv
 import ./atlas { Atlas }
-import ./contacts
+import ./contacts { Pair }
 import ./layout
 import ./outlines { District }
 
@@ -19,16 +19,72 @@ pub fn Verdict.hangs_together(self) -> Bool { @parts.size == 1 }
 
 // Takes CSV with the columns `group` and `district`, and judges the groups in the order they come.
 pub fn check(source: Str, found: Atlas) -> List<Verdict> fails BadGroups {
+  claim if read(source, found.map.names) returns proposed {
+    succeeds and result.size == proposed.size and every i, entry in proposed.entry_list() {
+      result[i].group == entry.key
+        and result[i].hangs_together() == is_connected(entry.value, found.neighbors)
+    }
+  }
+
   districts_beside = contacts.neighbor_lists(found.map.names.size, found.neighbors.keys())
   regions_beside = layout.regions_beside(found.plan)
   read(source, found.map.names).map((group, members) => {
     land = Set.of(members.keys().flat_map(district => found.pieces[district]))
     Verdict {
       group,
-      parts: linked_parts(members, districts_beside).map(part => part.sorted()).sorted(),
+      parts: sorted_parts(members, found, districts_beside),
       pieces_of_land: linked_parts(land, regions_beside).size,
     }
   })
+}
+
+// Whether, however the members are split in two, the table has a pair of neighbors across the
+// split.
+spec fn is_connected(members: Set<District>, neighbors: Map<Pair, F64>) -> Bool {
+  not members.is_empty() and every side: List<District> { not is_cut(side, members, neighbors) }
+}
+
+spec fn is_cut(side: [District], members: Set<District>, neighbors: Map<Pair, F64>) -> Bool {
+  (any member in members { side.has(member) })
+    and (any member in members { not side.has(member) })
+    and every a in members, b in members {
+      if neighbors.has((a, b)) { side.has(a) == side.has(b) }
+    }
+}
+
+fn sorted_parts(
+  members: Set<District>,
+  found: Atlas,
+  beside: [List<District>],
+) -> List<List<District>> {
+  proved require every a in 0..beside.size, b: District {
+    beside[a].has(b) == (found.neighbors.has((a, b)) or found.neighbors.has((b, a)))
+  }
+
+  claim (result.size == 1) == is_connected(members, found.neighbors)
+
+  parts = linked_parts(members, beside)
+  prove if parts.size > 1 { is_cut(parts[0], members, found.neighbors) }
+  prove every side: List<District> {
+    if parts.size == 1 { not is_cut(side, members, found.neighbors) }
+  } by {
+    if is_cut(side, members, found.neighbors) { stays_on_one_side(parts[0], side, members, beside) }
+  }
+
+  parts.map(part => part.sorted()).sorted()
+}
+
+proof fn stays_on_one_side(part: [Size], side: [Size], members: Set<Size>, beside: [List<Size>]) {
+  require is_linked(part, members, beside)
+  require every a in members, b in members {
+    if a < beside.size and beside[a].has(b) { side.has(a) == side.has(b) }
+  }
+
+  claim every member in part { side.has(member) == side.has(part[0]) }
+
+  if part.size > 1 {
+    stays_on_one_side(part[..part.size - 1], side, members, beside)
+  }
 }
 
 fn read(source: Str, names: [Text]) -> Map<Text, Set<District>> {

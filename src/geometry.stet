@@ -60,26 +60,11 @@ fn small_doubled_area(a: Point, b: Point, c: Point) -> i128? {
 }
 
 // The textbook's formula for twice a triangle's signed area.
-spec fn shoelace(a: Point, b: Point, c: Point) -> Int {
+pub spec fn shoelace(a: Point, b: Point, c: Point) -> Int {
   opaque
   a.x.value() * (b.y.value() - c.y.value())
     + b.x.value() * (c.y.value() - a.y.value())
     + c.x.value() * (a.y.value() - b.y.value())
-}
-
-// The points where dx * y - dy * x == offset. The direction (dx, dy) is in lowest terms and leads
-// to later points, so each line has just one spelling, and can be a Map's key.
-pub data Line { dx: Integer, dy: Integer, offset: Integer }
-
-pub fn Line.through(from: Point, to: Point) -> Line {
-  require from.is_before(to)
-
-  run = to.x.sub(from.x)
-  rise = to.y.sub(from.y)
-  divisor = run.magnitude.gcd(rise.magnitude).to_integer()
-  dx = divide(run, divisor).quotient
-  dy = divide(rise, divisor).quotient
-  Line { dx, dy, offset: dx.mul(from.y).sub(dy.mul(from.x)) }
 }
 
 // An exact position that may be between whole numbers: (x / divisor, y / divisor).

@@ -1,7 +1,8 @@
 // Groups the outlines' edges by their exact lines, and matches the parts that run side by side.
 // What comes out has forgotten where the corners along a straight border were.
 import big { Integer }
-import ./geometry { Line, Place, Point }
+import ./geometry { Place, Point }
+import ./lines { Line }
 import ./outlines { Corner, District, Outlines, Ring }
 
 // Who is on each hand, for someone who walks from an earlier corner to a later one.
@@ -35,7 +36,7 @@ Clash is Ordered
 
 // Returns the stretches in the order of their starts.
 pub fn find(map: Outlines) -> List<Stretch> fails Overlap {
-  var lines = Map<Line, List<Mark>>()
+  var by_line = Map<Line, List<Mark>>()
   for ring in map.rings {
     is_land_on_left = is_counterclockwise(ring, map.points) != ring.is_hole
     for i in 1..ring.corners.size {
@@ -44,14 +45,14 @@ pub fn find(map: Outlines) -> List<Stretch> fails Overlap {
 
       step: Step = if is_land_on_left { 1 } else { -1 }
       line = Line.through(map.points[min(start, end)], map.points[max(start, end)])
-      edit marks = lines.get_or_insert(line, [])
+      edit marks = by_line.get_or_insert(line, [])
       marks.push(Mark { at: start, district: ring.district, step })
       marks.push(Mark { at: end, district: ring.district, step: -step })
     }
   }
 
   var stretches = List<Stretch>(), clashes = List<Clash>()
-  for _, edit marks in lines {
+  for _, edit marks in by_line {
     marks.sort_by_int(mark => mark.at)
     stretches.append(match_line(marks) catch clash {
       clashes.push(clash)

@@ -15,7 +15,7 @@ pub data Outlines {
   points: List<Point>,  // distinct, and in the order of `Point.is_before`
   rings: List<Ring>,    // with each hole after the ring that it's cut from
   scale: Scale,
-}
+} where every i in 1..points.size { points[i - 1].is_before(points[i]) }
 
 // Returns each ring, and each polygon with its holes, that isn't all of its district.
 pub fn Outlines.parts(self) -> List<[Ring]> {

@@ -1,9 +1,10 @@
-// Groups the outlines' edges by their exact lines, and matches the parts that run side by side.
+// Matches the edges that run side by side on one line.
 // What comes out has forgotten where the corners along a straight border were.
-import big { Integer }
-import ./geometry { Place, Point }
+import ./edges { Mark, are_sound, balance_at, total }
+import ./geometry { Place }
 import ./lines { Line }
-import ./outlines { Corner, District, Outlines, Ring }
+import ./meaning { do_clash, is_on, side }
+import ./outlines { Corner, District, Outlines }
 
 // Who is on each hand, for someone who walks from an earlier corner to a later one.
 pub data Sides { left: District?, right: District? }
@@ -24,37 +25,50 @@ pub fn overlap(near: Place, a: District, b: District) -> Overlap {
   Overlap { near, first: min(a, b), second: max(a, b) }
 }
 
-// One end of an edge. From `at` on, the district has `step` more edges on the line with its land on
-// their left. An edge with its land on the right counts as -1, so two edges between parts of one
-// district cancel out.
-data Mark { at: Corner, district: District, step: Step }
-type Step = Int where -1 <= it <= 1
-
 // An overlap that shows on one line: from `at` on, two edges have their land on the same side.
 data Clash { at: Corner, first: District, second: District }
 Clash is Ordered
 
 // Returns the stretches in the order of their starts.
 pub fn find(map: Outlines) -> List<Stretch> fails Overlap {
-  var by_line = Map<Line, List<Mark>>()
-  for ring in map.rings {
-    is_land_on_left = is_counterclockwise(ring, map.points) != ring.is_hole
-    for i in 1..ring.corners.size {
-      (start, end) = (ring.corners[i - 1], ring.corners[i])
-      if start == end { continue }
-
-      step: Step = if is_land_on_left { 1 } else { -1 }
-      line = Line.through(map.points[min(start, end)], map.points[max(start, end)])
-      edit marks = by_line.get_or_insert(line, [])
-      marks.push(Mark { at: start, district: ring.district, step })
-      marks.push(Mark { at: end, district: ring.district, step: -step })
+  claim if succeeds {
+    every stretch in result {
+      any line: Line { runs_along(stretch, line, map) }
     }
   }
 
+  // Wherever the edges have a district on just one side of a line, there's a stretch.
+  claim if succeeds {
+    every line: Line, place: Corner, district: District {
+      side(map, line, place, district) == 0 or covers(result, line, place, map)
+    }
+  }
+
+  // It refuses only an overlap that's there.
+  claim if fails Overlap { first, second, .. } {
+    any line: Line, place: Corner { meaning.clash(map, line, place, first, second) }
+  }
+
   var stretches = List<Stretch>(), clashes = List<Clash>()
-  for _, edit marks in by_line {
-    marks.sort_by_int(mark => mark.at)
-    stretches.append(match_line(marks) catch clash {
+  by_line = edges.by_line(map)
+  for line, marks in by_line {
+    invariant every stretch in stretches {
+      any seen: Line { runs_along(stretch, seen, map) }
+    }
+
+    invariant every clash in clashes {
+      clash.first <= clash.second and any seen: Line {
+        meaning.clash(map, seen, clash.at, clash.first, clash.second)
+      }
+    }
+
+    invariant clashes.size > 0 or every seen: Line, place: Corner, district: District {
+      _rest.has(seen)
+        or side(map, seen, place, district) == 0
+        or covers(stretches, seen, place, map)
+    }
+
+    stretches.append(stretches_on(line, marks, map) catch clash {
       clashes.push(clash)
       continue
     })
@@ -69,14 +83,61 @@ pub fn find(map: Outlines) -> List<Stretch> fails Overlap {
   stretches
 }
 
-fn is_counterclockwise(ring: Ring, points: [Point]) -> Bool {
-  var area = Integer.from_int(0)
-  for i in 1..ring.corners.size {
-    area =
-      area.add(geometry.doubled_area_under(points[ring.corners[i - 1]], points[ring.corners[i]]))
+// Whether a stretch has a length on the line, and has the sides that the outlines give it all
+// along.
+pub spec fn runs_along(stretch: Stretch, line: Line, map: Outlines) -> Bool {
+  opaque
+  stretch.from < stretch.to
+    and is_on(map, line, stretch.from)
+    and is_on(map, line, stretch.to)
+    and stretch.sides.left != stretch.sides.right
+    and every place in stretch.from..stretch.to, district: District {
+      stretch.sides.balance(district) == side(map, line, place, district)
+    }
+}
+
+pub spec fn covers(stretches: [Stretch], line: Line, place: Int, map: Outlines) -> Bool {
+  any stretch in stretches {
+    stretch.from <= place < stretch.to and runs_along(stretch, line, map)
+  }
+}
+
+fn stretches_on(line: Line, marks: [Mark], map: Outlines) -> List<Stretch> fails Clash {
+  proved require are_sound(marks, line, map)
+  proved require every place: Corner, district: District {
+    balance_at(marks, district, place) == side(map, line, place, district)
   }
 
-  area.sign() > 0
+  claim if succeeds {
+    every stretch in result { runs_along(stretch, line, map) }
+  }
+
+  claim if succeeds {
+    every place: Corner, district: District {
+      side(map, line, place, district) == 0 or covers(result, line, place, map)
+    }
+  }
+
+  claim if fails Clash { at, first, second } {
+    first <= second and meaning.clash(map, line, at, first, second)
+  }
+
+  var sorted = copy marks
+  sorted.sort_by_int(mark => mark.at)
+  prove are_sound(sorted, line, map)
+  prove every place: Corner, district: District {
+    balance_at(sorted, district, place) == side(map, line, place, district)
+  }
+
+  prove every place: Corner, district: District {
+    if sorted.size == 0 or place >= sorted[sorted.size - 1].at {
+      balance_at(sorted, district, place) == total(sorted, district)
+    }
+  }
+
+  found = match_line(sorted)
+  prove every stretch in found { runs_along(stretch, line, map) }
+  found
 }
 
 // Takes the marks of one line, in their order along it.
@@ -88,8 +149,19 @@ fn match_line(marks: [Mark]) -> List<Stretch> fails Clash {
     every stretch in result { is_true_to(stretch, marks) }
   }
 
+  claim if succeeds {
+    every stretch in result {
+      is_marked(stretch.from, marks) and is_marked(stretch.to, marks)
+    }
+  }
+
   // No part of the line where the edges leave a border is missed.
   claim if succeeds and marks.last() is some(last) { misses_nothing(result, marks, last.at) }
+
+  claim if fails Clash { at, first, second } {
+    first <= second
+      and do_clash(first, second, balance_at(marks, first, at), balance_at(marks, second, at))
+  }
 
   // A corner where nothing changes never ends a stretch.
   claim if succeeds { are_distinct(result) }
@@ -107,6 +179,9 @@ fn match_line(marks: [Mark]) -> List<Stretch> fails Clash {
 
     invariant i > marks.size or misses_nothing(stretches, marks, marks[i - 1].at)
     invariant are_distinct(stretches)
+    invariant every stretch in stretches {
+      is_marked(stretch.from, marks) and is_marked(stretch.to, marks)
+    }
 
     mark = marks[i - 1]
     add_mark(edit balances, mark)
@@ -141,9 +216,9 @@ fn sides_of(balances: Map<District, Int>) -> Sides? {
 
   var sides = Sides { left: none, right: none }
   for district, balance in balances {
-    edit side = if balance > 0 { sides.left } else { sides.right }
-    if balance.abs() > 1 or side is not none { return none }
-    side = district
+    edit hand = if balance > 0 { sides.left } else { sides.right }
+    if balance.abs() > 1 or hand is not none { return none }
+    hand = district
   }
 
   sides
@@ -151,6 +226,15 @@ fn sides_of(balances: Map<District, Int>) -> Sides? {
 
 // Goes through the districts in order, since the Map's own order depends on where the corners are.
 fn first_clash(balances: Map<District, Int>, at: Corner) -> Clash {
+  require every _, balance in balances { balance != 0 }
+  claim result.at == at and result.first <= result.second
+  claim do_clash(
+    result.first,
+    result.second,
+    balances.get(result.first) else 0,
+    balances.get(result.second) else 0,
+  )
+
   districts = balances.keys().sorted()
   for i, second in districts {
     if balances[second].abs() > 1 { return Clash { at, first: second, second } }
@@ -173,13 +257,7 @@ fn add_stretch(edit stretches: List<Stretch>, stretch: Stretch) {
   }
 }
 
-// What one line's edges say about a district, just after the corner `place`: 1 if it's on the left,
-// -1 if it's on the right, and 0 if it's on both sides or neither.
-spec fn balance_at(marks: [Mark], district: District, place: Int) -> Int {
-  marks.sum(mark => if mark.district == district and mark.at <= place { mark.step } else { 0 })
-}
-
-spec fn Sides.balance(self, district: District) -> Int {
+pub spec fn Sides.balance(self, district: District) -> Int {
   (if @left == district { 1 } else { 0 }) - (if @right == district { 1 } else { 0 })
 }
 
@@ -189,6 +267,10 @@ spec fn is_true_to(stretch: Stretch, marks: [Mark]) -> Bool {
     and every place in stretch.from..stretch.to, district: District {
       stretch.sides.balance(district) == balance_at(marks, district, place)
     }
+}
+
+spec fn is_marked(corner: Corner, marks: [Mark]) -> Bool {
+  any mark in marks { mark.at == corner }
 }
 
 spec fn misses_nothing(stretches: [Stretch], marks: [Mark], end: Int) -> Bool {
@@ -204,10 +286,6 @@ spec fn are_distinct(stretches: [Stretch]) -> Bool {
     (earlier, later) = (stretches[i - 1], stretches[i])
     earlier.to < later.from or (earlier.to == later.from and earlier.sides != later.sides)
   }
-}
-
-spec fn total(marks: [Mark], district: District) -> Int {
-  marks.sum(mark => if mark.district == district { mark.step } else { 0 })
 }
 
 // Between two marks, the earlier ones all count and the later ones don't.

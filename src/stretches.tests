@@ -1,4 +1,5 @@
 import ./geojson
+import ./geometry { Point }
 import ./samples { box, map_json }
 
 // Describes each stretch as in "0,0 1,0 A|-", with its left side first, and sorts the lines.

@@ -3,11 +3,15 @@
 //
 // The sweep meets points in the order of their numbers, as if its line leaned a little. So an
 // upright stretch is like any other, and a stretch's left side is always the one above it.
+part proofs/layout
+
 import big { Integer }
 import graph { UnionFind }
 import ./geometry { Point, Side }
+import ./lines { Line }
+import ./meaning
 import ./outlines { Corner, District, Outlines }
-import ./stretches { Overlap, Stretch, overlap }
+import ./stretches { Overlap, Sides, Stretch, covers, is_real, lies_over, overlap, runs_along }
 
 // A position in `Layout.regions`.
 pub type RegionId = Size
@@ -24,7 +28,29 @@ pub data Border { from: Corner, to: Corner, left: RegionId, right: RegionId }
 
 pub data Layout { regions: List<Region>, borders: List<Border> }
 
+// Whether the borders are just those that the outlines draw, each with a length and with the right
+// district in the region on each side.
+pub spec fn Layout.is_true_to(self, map: Outlines) -> Bool {
+  opaque
+  (every border in @borders { is_real(@stretch_of(border), map) })
+    and every line: Line, place: Corner, district: District {
+      meaning.side(map, line, place, district) == 0
+        or any border in @borders { lies_over(@stretch_of(border), line, place, map) }
+    }
+}
+
+pub spec fn Layout.stretch_of(self, border: Border) -> Stretch {
+  sides = Sides {
+    left: @regions.get(border.left)?.district,
+    right: @regions.get(border.right)?.district,
+  }
+
+  Stretch { from: border.from, to: border.to, sides }
+}
+
 pub fn of(map: Outlines) -> Layout fails Overlap {
+  claim if succeeds { result.is_true_to(map) }
+
   plan = sweep_across(map)
   check_parts(map)
   plan
@@ -45,12 +71,24 @@ fn check_parts(map: Outlines) {
 }
 
 fn sweep_across(map: Outlines) -> Layout fails Overlap {
+  claim if succeeds { result.is_true_to(map) }
+
   all = stretches.find(map)
   var sweep = Sweep { regions: [new_region(none, 0)] }, started = 0
   for corner in 0..map.points.size {
+    invariant 0 <= started <= all.size and sweep.is_real(map)
+    invariant every line: Line, place: Corner {
+      if covers(all[..started], line, place, map) { sweep.covers(line, place, map) }
+    }
+
     first = started
     while started < all.size and all[started].from == corner { started += 1 }
     sweep.visit(corner, all[first..started], map)
+  }
+
+  if started < all.size or not sweep.open.is_empty() { panic("the sweep passes every stretch") }
+  prove every line: Line, place: Corner, district: District {
+    meaning.side(map, line, place, district) == 0 or sweep.covers(line, place, map)
   }
 
   sweep.finish(map.points)
@@ -63,11 +101,14 @@ fn new_region(district: District?, corner: Corner) -> Region {
 // The part of a stretch that isn't a Border yet, and the region above it.
 data Open { stretch: Stretch, above: RegionId }
 
+// A part of a stretch that the sweep has passed, and the regions beside it.
+data Closed { stretch: Stretch, above: RegionId, below: RegionId }
+
 type Sweep {
   open: List<Open> = [],  // what the sweep's line crosses, from south to north
   regions: List<Region>,
   merged: UnionFind = UnionFind.new(),  // regions that began apart, and turned out to be one
-  borders: List<Border> = [],
+  closed: List<Closed> = [],
   turns: List<Bool>? = none,  // from `Outlines.turns`, which few maps need
 }
 
@@ -78,14 +119,21 @@ fn side_of(stretch: Stretch, corner: Corner, points: [Point]) -> Side {
 
 // Ends the borders that reach a corner, and opens those that leave it.
 fn Sweep.visit(edit self, corner: Corner, starting: [Stretch], map: Outlines) {
-  points = map.points
-  low = @open.partition_point(open => side_of(open.stretch, corner, points) == :left)
-  var high = low
-  while high < @open.size and side_of(@open[high].stretch, corner, points) == :on { high += 1 }
+  proved require @is_real(map) and every stretch in starting { is_real(stretch, map) }
+  claim if succeeds { @is_real(map) }
 
-  var leaving = @open[low..high]
-    .filter(open => open.stretch.to != corner)
-    .map(open => Stretch { ..open.stretch, from: corner })
+  // No part of a stretch is lost.
+  claim if succeeds {
+    every line: Line, place: Corner {
+      if (old self).covers(line, place, map) or covers(starting, line, place, map) {
+        @covers(line, place, map)
+      }
+    }
+  }
+
+  points = map.points
+  (low, high) = @reaching(corner, points)
+  var leaving = carried_on(@open[low..high], corner)
 
   // A corner in the middle of a straight border, with nothing else there, has to leave no trace.
   if starting.is_empty() and leaving.size == high - low and leaving.size <= 1 { return }
@@ -95,15 +143,58 @@ fn Sweep.visit(edit self, corner: Corner, starting: [Stretch], map: Outlines) {
   (below, above) = (@region_below(low), @region_below(high))
   check_sides(@regions[below].district, leaving, points[corner])
 
-  for i in low..high {
-    from = @open[i].stretch.from
-    @borders.push(Border { from, to: corner, left: @open[i].above, right: @region_below(i) })
-  }
-
+  @close(low, high, corner)
   if leaving.is_empty() { _ = @merged.union(below, above) }
   @replace_open(low, high, leaving, above)
+  proof nothing_is_lost(old self, self, low, high, corner, starting, leaving, map)
   @check_crossing(low, map)
   if not leaving.is_empty() { @check_crossing(low + leaving.size, map) }
+}
+
+// Returns the range of the open stretches that a corner is on.
+fn Sweep.reaching(self, corner: Corner, points: [Point]) -> (Size, Size) {
+  claim result.0 <= result.1 <= @open.size
+  claim every i in result.0..result.1 { is_in_line(@open[i].stretch, corner, points) }
+
+  low = @open.partition_point(open => side_of(open.stretch, corner, points) == :left)
+  var high = low
+  while high < @open.size and side_of(@open[high].stretch, corner, points) == :on {
+    invariant low <= high <= @open.size
+    invariant every i in low..high { is_in_line(@open[i].stretch, corner, points) }
+
+    high += 1
+  }
+
+  (low, high)
+}
+
+// Returns what's left of those stretches that go on past the corner.
+fn carried_on(reaching: [Open], corner: Corner) -> List<Stretch> {
+  claim every stretch: Stretch {
+    result.has(stretch) == any open in reaching {
+      open.stretch.to != corner and stretch == after(open.stretch, corner)
+    }
+  }
+
+  reaching
+    .filter(open => open.stretch.to != corner)
+    .map(open => Stretch { ..open.stretch, from: corner })
+}
+
+fn Sweep.close(edit self, low: Size, high: Size, corner: Corner) {
+  require low <= high <= @open.size
+  require every i in low..high { @open[i].stretch.from < corner <= @open[i].stretch.to }
+  claim identical(self, Sweep { ..old self, closed: @closed })
+  claim @closed_stretches()
+    == (old self).closed_stretches() + @open[low..high].map(open => before(open.stretch, corner))
+
+  for i in low..high {
+    invariant @closed_stretches()
+      == (old self).closed_stretches() + @open[low..i].map(open => before(open.stretch, corner))
+
+    stretch = Stretch { ..@open[i].stretch, to: corner }
+    @closed.push(Closed { stretch, above: @open[i].above, below: @region_below(i) })
+  }
 }
 
 fn Sweep.region_below(self, position: Size) -> RegionId {
@@ -112,7 +203,17 @@ fn Sweep.region_below(self, position: Size) -> RegionId {
 
 // A new region begins between each two stretches that leave a corner, and `top` is above them all.
 fn Sweep.replace_open(edit self, low: Size, high: Size, leaving: [Stretch], top: RegionId) {
+  require low <= high <= @open.size
+  claim @closed == old @closed
+  claim @open_stretches()
+    == (old self).open_stretches()[..low] + leaving + (old self).open_stretches()[high..]
+
   for i, stretch in leaving {
+    invariant @open_stretches()
+      == (old self).open_stretches()[..low]
+        + leaving[..i]
+        + (old self).open_stretches()[min(low + i, high)..]
+
     is_top = i == leaving.size - 1
     open = Open { stretch, above: if is_top { top } else { @regions.size } }
     if not is_top { @regions.push(new_region(stretch.sides.left, stretch.from)) }
@@ -165,19 +266,31 @@ fn Sweep.has_turn_at(edit self, point: Point, map: Outlines) -> Bool {
 
 // Gives merged regions one number, and adds up the areas.
 fn Sweep.finish(take self, points: [Point]) -> Layout {
+  claim result.borders.size == (old @closed).size
+  claim every i, border in result.borders { result.stretch_of(border) == (old @closed)[i].stretch }
+
   var regions = List<Region>(), numbers = List<RegionId>()
   for id, root in @merged.labels(@regions.size) {
     numbers.push(if root == id { regions.size } else { numbers[root] })
     if root == id { regions.push(@regions[id]) }
   }
 
-  var borders = take @borders
-  for edit border in borders {
-    border.left = numbers[border.left]
-    border.right = numbers[border.right]
-    area = geometry.doubled_area_under(points[border.from], points[border.to])
-    regions[border.left].doubled_area = regions[border.left].doubled_area.add(area)
-    regions[border.right].doubled_area = regions[border.right].doubled_area.sub(area)
+  var borders = List<Border>()
+  for done, Closed { stretch, above, below } in @closed {
+    invariant borders.size == done
+    invariant every i, border in borders {
+      Layout { regions, borders: [] }.stretch_of(border) == @closed[i].stretch
+    }
+
+    (left, right) = (numbers[above], numbers[below])
+    if stretch.sides != Sides { left: regions[left].district, right: regions[right].district } {
+      panic("a region is one district's, all round")
+    }
+
+    borders.push(Border { from: stretch.from, to: stretch.to, left, right })
+    area = geometry.doubled_area_under(points[stretch.from], points[stretch.to])
+    regions[left].doubled_area = regions[left].doubled_area.add(area)
+    regions[right].doubled_area = regions[right].doubled_area.sub(area)
   }
 
   Layout { regions, borders }

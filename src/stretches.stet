@@ -32,9 +32,7 @@ Clash is Ordered
 // Returns the stretches in the order of their starts.
 pub fn find(map: Outlines) -> List<Stretch> fails Overlap {
   claim if succeeds {
-    every stretch in result {
-      any line: Line { runs_along(stretch, line, map) }
-    }
+    every stretch in result { is_real(stretch, map) }
   }
 
   // Wherever the edges have a district on just one side of a line, there's a stretch.
@@ -52,10 +50,7 @@ pub fn find(map: Outlines) -> List<Stretch> fails Overlap {
   var stretches = List<Stretch>(), clashes = List<Clash>()
   by_line = edges.by_line(map)
   for line, marks in by_line {
-    invariant every stretch in stretches {
-      any seen: Line { runs_along(stretch, seen, map) }
-    }
-
+    invariant every stretch in stretches { is_real(stretch, map) }
     invariant every clash in clashes {
       clash.first <= clash.second and any seen: Line {
         meaning.clash(map, seen, clash.at, clash.first, clash.second)
@@ -97,9 +92,15 @@ pub spec fn runs_along(stretch: Stretch, line: Line, map: Outlines) -> Bool {
 }
 
 pub spec fn covers(stretches: [Stretch], line: Line, place: Int, map: Outlines) -> Bool {
-  any stretch in stretches {
-    stretch.from <= place < stretch.to and runs_along(stretch, line, map)
-  }
+  any stretch in stretches { lies_over(stretch, line, place, map) }
+}
+
+pub spec fn lies_over(stretch: Stretch, line: Line, place: Int, map: Outlines) -> Bool {
+  stretch.from <= place < stretch.to and runs_along(stretch, line, map)
+}
+
+pub spec fn is_real(stretch: Stretch, map: Outlines) -> Bool {
+  any line: Line { runs_along(stretch, line, map) }
 }
 
 fn stretches_on(line: Line, marks: [Mark], map: Outlines) -> List<Stretch> fails Clash {

@@ -3,6 +3,7 @@ import ./coloring { Color }
 import ./contacts { Pair }
 import ./enclaves { Surrounders }
 import ./layout { Layout, RegionId }
+import ./meaning
 import ./outlines { Corner, District, Outlines }
 import ./stretches { Overlap }
 
@@ -16,6 +17,20 @@ pub type Atlas {
   pub readonly colors: List<Color>,  // one for each district
 }
   claim @colors.size == @map.names.size
+
+  claim @plan.is_true_to(@map)
+
+  // The table has a pair exactly when their outlines share a border of positive length.
+  claim every a: District, b: District {
+    @neighbors.has((a, b)) == (a <= b and meaning.share_a_border(@map, a, b))
+  }
+
+  // Two districts whose outlines share a border never have the same color.
+  claim every a: District, b: District {
+    if meaning.share_a_border(@map, a, b) {
+      a < @colors.size and b < @colors.size and @colors[a] != @colors[b]
+    }
+  }
 
   // The table has a pair exactly when some border runs between the two.
   claim every a: District, b: District {
@@ -37,6 +52,8 @@ pub type Atlas {
 pub data BadMap { reason: Text }
 
 pub fn of(take map: Outlines) -> Atlas fails BadMap {
+  claim if succeeds { identical(result.map, old map) }
+
   plan = layout.of(map) catch overlap { fail BadMap { reason: describe(overlap, map) } }
   pieces = layout.pieces(plan, map.names.size)
   for district, name in map.names {
@@ -44,6 +61,12 @@ pub fn of(take map: Outlines) -> Atlas fails BadMap {
   }
 
   neighbors = contacts.neighbors(map, plan)
+  prove every a: District, b: District {
+    neighbors.has((a, b)) == (a <= b and meaning.share_a_border(map, a, b))
+  } by {
+    contacts.separated_when_sharing(plan, map, a, b)
+  }
+
   corner_contacts = contacts.corner_contacts(plan, neighbors)
   surrounders = enclaves.find(plan, pieces)
   colors = coloring.color(map.names.size, neighbors.keys())

@@ -1,6 +1,9 @@
 // Tells the districts that share a border from those that only touch at points.
 import ./layout { Border, Layout }
+import ./lines { Line }
+import ./meaning
 import ./outlines { Corner, District, Outlines }
+import ./stretches
 
 // Two districts, with the lower number first.
 pub type Pair = (District, District)
@@ -33,6 +36,25 @@ pub spec fn separates(plan: Layout, border: Border, a: District, b: District) ->
   left = plan.regions.get(border.left)?.district
   right = plan.regions.get(border.right)?.district
   (left == a and right == b) or (left == b and right == a)
+}
+
+pub proof fn separated_when_sharing(plan: Layout, map: Outlines, a: District, b: District) {
+  require plan.is_true_to(map)
+  claim plan.borders.any(border => separates(plan, border, a, b))
+    == meaning.share_a_border(map, a, b)
+
+  prove every border in plan.borders, line: Line {
+    if stretches.runs_along(plan.stretch_of(border), line, map) and separates(plan, border, a, b) {
+      meaning.face_each_other(map, line, border.from, a, b)
+    }
+  }
+
+  prove every border in plan.borders, line: Line, place: Corner {
+    if stretches.lies_over(plan.stretch_of(border), line, place, map)
+        and meaning.face_each_other(map, line, place, a, b) {
+      separates(plan, border, a, b)
+    }
+  }
 }
 
 // Returns the neighbors of each of `count` districts.

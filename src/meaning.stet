@@ -6,6 +6,23 @@
 import ./lines { Line }
 import ./outlines { Corner, District, Outlines, Ring }
 
+// Whether some part of some line has one of the two districts on each side. Such a part has a
+// length, since an edge says nothing about the corner where it ends.
+pub spec fn share_a_border(map: Outlines, a: District, b: District) -> Bool {
+  any line: Line, place: Corner { face_each_other(map, line, place, a, b) }
+}
+
+pub spec fn face_each_other(
+  map: Outlines,
+  line: Line,
+  place: Corner,
+  a: District,
+  b: District,
+) -> Bool {
+  (a_side, b_side) = (side(map, line, place, a), side(map, line, place, b))
+  (a_side > 0 and b_side < 0) or (a_side < 0 and b_side > 0)
+}
+
 // Whether two edges have their land on the same side of the line. The districts may be the same.
 pub spec fn clash(map: Outlines, line: Line, place: Corner, a: District, b: District) -> Bool {
   do_clash(a, b, side(map, line, place, a), side(map, line, place, b))

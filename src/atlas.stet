@@ -45,6 +45,8 @@ pub type Atlas {
     }
   }
 
+  claim @plan.has_pieces(@pieces) and @surrounders.are_right(@plan, @pieces)
+
   // A pair is never both.
   claim every pair, _ in @corner_contacts { not @neighbors.has(pair) }
 

@@ -40,12 +40,17 @@ pub spec fn Layout.is_true_to(self, map: Outlines) -> Bool {
 }
 
 pub spec fn Layout.stretch_of(self, border: Border) -> Stretch {
-  sides = Sides {
-    left: @regions.get(border.left)?.district,
-    right: @regions.get(border.right)?.district,
-  }
+  sides = Sides { left: @owner(border.left), right: @owner(border.right) }
 
   Stretch { from: border.from, to: border.to, sides }
+}
+
+pub spec fn Layout.owner(self, region: Int) -> District? { @regions.get(region)?.district }
+
+pub spec fn Layout.are_beside(self, a: RegionId, b: RegionId) -> Bool {
+  any border in @borders {
+    (border.left, border.right) == (a, b) or (border.left, border.right) == (b, a)
+  }
 }
 
 pub fn of(map: Outlines) -> Layout fails Overlap {
@@ -298,8 +303,18 @@ fn Sweep.finish(take self, points: [Point]) -> Layout {
 
 // Returns each district's regions, with the largest first.
 pub fn pieces(plan: Layout, district_count: Size) -> List<List<RegionId>> {
+  claim result.size == district_count and plan.has_pieces(result)
+
   var lists = List.filled(district_count, List<RegionId>())
   for id, region in plan.regions {
+    invariant every district in 0..district_count, other: RegionId {
+      lists[district].has(other) == (other < id and plan.owner(other) == district)
+    }
+
+    invariant every other in 0..id {
+      if plan.owner(other) is some(district) { district < district_count }
+    }
+
     if region.district is some(district) { lists[district].push(id) }
   }
 
@@ -310,8 +325,19 @@ pub fn pieces(plan: Layout, district_count: Size) -> List<List<RegionId>> {
   lists
 }
 
+pub spec fn Layout.has_pieces(self, lists: [List<RegionId>]) -> Bool {
+  (every id in 0..@regions.size {
+    if @owner(id) is some(district) { district < lists.size }
+  })
+    and every district in 0..lists.size, id: RegionId {
+      lists[district].has(id) == (@owner(id) == district)
+    }
+}
+
 // Returns the regions that share a border with each region.
 pub fn regions_beside(plan: Layout) -> List<List<RegionId>> {
+  claim plan.has_beside(result)
+
   var lists = List.filled(plan.regions.size, List<RegionId>())
   for border in plan.borders {
     lists[border.left].push(border.right)
@@ -324,4 +350,9 @@ pub fn regions_beside(plan: Layout) -> List<List<RegionId>> {
   }
 
   lists
+}
+
+pub spec fn Layout.has_beside(self, lists: [List<RegionId>]) -> Bool {
+  lists.size == @regions.size
+    and every a: RegionId, b: RegionId { @are_beside(a, b) == (a < lists.size and lists[a].has(b)) }
 }

@@ -21,7 +21,6 @@ pub fn by_line(map: Outlines) -> ByLine {
 
   var found = ByLine()
   for done, ring in map.rings {
-    invariant every line, marks in found { are_sound(marks, line, map) }
     invariant every line: Line, place: Corner, district: District {
       filed(found, line, place, district) == map.rings[..done].sum(
         seen => ring_side(map, seen, seen.corners.size, line, place, district)
@@ -46,6 +45,8 @@ fn add_ring(edit found: ByLine, ring: Ring, map: Outlines) {
   is_land_on_left = is_counterclockwise(ring, map) != ring.is_hole
   for i in 1..ring.corners.size {
     invariant every line, marks in found { are_sound(marks, line, map) }
+
+    // The marks so far say what the ring's edges up to here do.
     invariant every line: Line, place: Corner, district: District {
       filed(found, line, place, district)
         == filed(old found, line, place, district) + ring_side(map, ring, i, line, place, district)

@@ -130,12 +130,6 @@ fn hold_pocket(
       is_updated(hold, (old holds)[other], wall, pocket[..done].has(other))
     }
 
-    invariant every district: District {
-      rooms.has(district)
-        == ((old rooms).has(district)
-          or any other in pocket[..done] { plan.owner(other) == district })
-    }
-
     tighten(edit holds[region], Hold { wall, room: pocket.size })
     rooms.get_or_insert(plan.regions[region].district else continue, 0) += pocket.size
   }

@@ -41,6 +41,7 @@ pub fn check(source: Str, found: Atlas) -> List<Verdict> fails BadGroups {
 // Whether, however the members are split in two, the table has a pair of neighbors across the
 // split.
 spec fn is_connected(members: Set<District>, neighbors: Map<Pair, F64>) -> Bool {
+  opaque
   not members.is_empty() and every side: List<District> { not is_cut(side, members, neighbors) }
 }
 

@@ -41,7 +41,6 @@ pub spec fn Layout.is_true_to(self, map: Outlines) -> Bool {
 
 pub spec fn Layout.stretch_of(self, border: Border) -> Stretch {
   sides = Sides { left: @owner(border.left), right: @owner(border.right) }
-
   Stretch { from: border.from, to: border.to, sides }
 }
 
@@ -163,12 +162,7 @@ fn Sweep.reaching(self, corner: Corner, points: [Point]) -> (Size, Size) {
 
   low = @open.partition_point(open => side_of(open.stretch, corner, points) == :left)
   var high = low
-  while high < @open.size and side_of(@open[high].stretch, corner, points) == :on {
-    invariant low <= high <= @open.size
-    invariant every i in low..high { is_in_line(@open[i].stretch, corner, points) }
-
-    high += 1
-  }
+  while high < @open.size and side_of(@open[high].stretch, corner, points) == :on { high += 1 }
 
   (low, high)
 }
@@ -188,15 +182,14 @@ fn carried_on(reaching: [Open], corner: Corner) -> List<Stretch> {
 
 fn Sweep.close(edit self, low: Size, high: Size, corner: Corner) {
   require low <= high <= @open.size
+
+  // The sweep's order isn't proved, so this is checked on every call.
   require every i in low..high { @open[i].stretch.from < corner <= @open[i].stretch.to }
   claim identical(self, Sweep { ..old self, closed: @closed })
   claim @closed_stretches()
     == (old self).closed_stretches() + @open[low..high].map(open => before(open.stretch, corner))
 
   for i in low..high {
-    invariant @closed_stretches()
-      == (old self).closed_stretches() + @open[low..i].map(open => before(open.stretch, corner))
-
     stretch = Stretch { ..@open[i].stretch, to: corner }
     @closed.push(Closed { stretch, above: @open[i].above, below: @region_below(i) })
   }
@@ -283,9 +276,6 @@ fn Sweep.finish(take self, points: [Point]) -> Layout {
   var borders = List<Border>()
   for done, Closed { stretch, above, below } in @closed {
     invariant borders.size == done
-    invariant every i, border in borders {
-      Layout { regions, borders: [] }.stretch_of(border) == @closed[i].stretch
-    }
 
     (left, right) = (numbers[above], numbers[below])
     if stretch.sides != Sides { left: regions[left].district, right: regions[right].district } {

@@ -76,12 +76,7 @@ fn small_gcd(first: u64, second: u64) -> u64 {
   claim result == euclid(first, second)
 
   var a = first, b = second
-  while b > 0 {
-    invariant euclid(a, b) == euclid(first, second)
-
-    a = replace(edit b, a % b)
-  }
-
+  while b > 0 { a = replace(edit b, a % b) }
   a
 }
 

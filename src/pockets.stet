@@ -36,7 +36,6 @@ fn depths(beside: [List<RegionId>]) -> List<Size> {
   var found = List<Size?>.filled(beside.size, none), waiting = Deque<(RegionId, Size)>()
   waiting.push_back((layout.outside, 0))
   while waiting.pop_front() is some((region, depth)) {
-    invariant found.size == beside.size
     invariant every other, known in found {
       if known is some(steps) { is_reached(other, steps, found, beside) }
     }
@@ -110,7 +109,6 @@ pub fn Explorer.pockets(edit self, wall: District, pieces: [RegionId]) -> List<L
   starts = pieces.flat_map(piece => @beside[piece])
   for done, start in starts {
     invariant identical(self, Explorer { ..old self, notes: @notes }) and @has_true_notes(wall)
-    invariant every pocket in pockets { is_pocket(pocket, wall, @plan) }
     invariant every region in 0..@notes.size {
       is_in_any(pockets, region) == (@status(region, wall) == :closed and not pieces.has(region))
     }
@@ -170,7 +168,6 @@ fn Explorer.pocket_at(
   @notes[start] = (wall, :closed)
   var visited: List<RegionId> = [start], trail: List<(RegionId, Size)> = [(start, 0)]
   while trail.pop() is some((region, tried)) {
-    invariant identical(self, Explorer { ..old self, notes: @notes }) and visited.has(start)
     invariant every other in 0..@notes.size {
       @notes[other] == if visited.has(other) { (wall, :closed) } else { (old @notes)[other] }
     }

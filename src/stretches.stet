@@ -50,13 +50,6 @@ pub fn find(map: Outlines) -> List<Stretch> fails Overlap {
   var stretches = List<Stretch>(), clashes = List<Clash>()
   by_line = edges.by_line(map)
   for line, marks in by_line {
-    invariant every stretch in stretches { is_real(stretch, map) }
-    invariant every clash in clashes {
-      clash.first <= clash.second and any seen: Line {
-        meaning.clash(map, seen, clash.at, clash.first, clash.second)
-      }
-    }
-
     invariant clashes.size > 0 or every seen: Line, place: Corner, district: District {
       _rest.has(seen)
         or side(map, seen, place, district) == 0

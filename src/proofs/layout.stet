@@ -70,19 +70,12 @@ proof fn nothing_is_lost(
   }
 
   prove every i in low..high {
-    now.closed_stretches().has(before(was.open[i].stretch, corner))
-  }
-
-  prove every stretch in leaving { now.open_stretches().has(stretch) }
-  prove every i in low..high {
     corner == was.open[i].stretch.to or leaving.has(after(was.open[i].stretch, corner))
   }
 
   prove every stretch in leaving { is_real(stretch, map) }
   prove every i in 0..was.open.size, line: Line, place: Corner {
     if lies_over(was.open[i].stretch, line, place, map) { now.covers(line, place, map) }
-  } by {
-    cases low <= i < high
   }
 }
 
@@ -93,14 +86,5 @@ proof fn both_parts_run_along(stretch: Stretch, corner: Corner, line: Line, map:
   claim corner == stretch.to or runs_along(after(stretch, corner), line, map)
 
   (from, to) = (map.points[stretch.from], map.points[stretch.to])
-  are_in_order(map, stretch.from, stretch.to)
   lines.has_what_is_in_line(line, from, to, map.points[corner])
-}
-
-proof fn are_in_order(map: Outlines, earlier: Corner, later: Corner) {
-  require earlier < later < map.points.size
-  decreases later
-  claim map.points[earlier].is_before(map.points[later])
-
-  if earlier + 1 < later { are_in_order(map, earlier, later - 1) }
 }

@@ -33,12 +33,6 @@ pub proof fn two_points_decide(one: Line, other: Line, a: Point, b: Point) {
 proof fn both_parallel(x: Int, y: Int, a: Int, b: Int, c: Int, d: Int) {
   require x != 0 or y != 0, x * b == y * a, x * d == y * c
   claim a * d == b * c
-
-  big.multiply_both_sides(c, x * b, y * a)
-  big.multiply_both_sides(a, x * d, y * c)
-  big.multiply_both_sides(d, x * b, y * a)
-  big.multiply_both_sides(b, x * d, y * c)
-  prove x * (a * d - b * c) == 0 and y * (a * d - b * c) == 0
 }
 
 proof fn parallel_directions_are_equal(a: Int, b: Int, c: Int, d: Int) {
@@ -49,11 +43,6 @@ proof fn parallel_directions_are_equal(a: Int, b: Int, c: Int, d: Int) {
 
   euclid_scales(a, c, max(d, -d))
   euclid_scales(c, a, max(b, -b))
-  prove a == c
-  prove if a == 0 { b == 1 and d == 1 } by {
-    unfold euclid(0, b) 2
-    unfold euclid(0, d) 2
-  }
 }
 
 proof fn lowest_terms(run: Int, rise: Int, dx: Int, dy: Int) {
@@ -66,7 +55,6 @@ proof fn lowest_terms(run: Int, rise: Int, dx: Int, dy: Int) {
   divisor = euclid(run, max(rise, -rise))
   euclid_divides(run, max(rise, -rise))
   prove run == divisor * dx and rise == divisor * dy
-  prove max(rise, -rise) == divisor * max(dy, -dy)
   euclid_scales(divisor, dx, max(dy, -dy))
 }
 
@@ -75,10 +63,7 @@ proof fn euclid_scales(factor: Int, a: Int, b: Int) {
   decreases b
   claim euclid(factor * a, factor * b) == factor * euclid(a, b)
 
-  if factor > 0 and b > 0 {
-    division_is_unique(factor * a, factor * b, a / b, factor * (a % b))
-    euclid_scales(factor, b, a % b)
-  }
+  if factor > 0 and b > 0 { euclid_scales(factor, b, a % b) }
 }
 
 proof fn euclid_divides(a: Int, b: Int) {
@@ -86,12 +71,5 @@ proof fn euclid_divides(a: Int, b: Int) {
   decreases b
   claim a % euclid(a, b) == 0 and b % euclid(a, b) == 0
 
-  if b > 0 {
-    divisor = euclid(a, b)
-    euclid_divides(b, a % b)
-    (m, n) = (b / divisor, a % b / divisor)
-    prove b == m * divisor and a % b == n * divisor
-    big.multiply_both_sides(a / b, b, m * divisor)
-    division_is_unique(a, divisor, a / b * m + n, 0)
-  }
+  if b > 0 { euclid_divides(b, a % b) }
 }

@@ -117,13 +117,6 @@ fn is_innermost(model: Mosaic, named: Text?, name: Str, pieces: [Set<Size>]) -> 
   })
 }
 
-// Returns the first corner of a piece, as the program locates it.
-fn first_spot(model: Mosaic, piece: Set<Size>) -> Text {
-  spots = piece.keys().flat_map(tile => model.tiles[tile].corners).map(spot => model.slanted(spot))
-  (x, y) = spots.min() else panic("a piece has a tile")
-  "({x}, {y})"
-}
-
 test "no other wall stands between an enclave and the one that's named" (seed: u64) {
   model = if seed % 4 == 0 { random_mosaic(seed) } else { nested_mosaic(seed) }
   map = geojson.read(map_json(model.drawn(seed)), "name")
@@ -142,7 +135,7 @@ test "no other wall stands between an enclave and the one that's named" (seed: u
       region = plan.regions[id]
       named = found.of_region[id].map(wall => map.names[wall])
       expect pieces.any(piece => {
-        first_spot(model, piece) == map.scale.position(map.points[region.corner].place())
+        "{model.first_spot(piece)}" == map.scale.position(map.points[region.corner].place())
           and F64(model.area(piece)) == map.scale.area(region.doubled_area)
           and is_innermost(model, named, name, [copy piece])
       })
@@ -150,32 +143,18 @@ test "no other wall stands between an enclave and the one that's named" (seed: u
   }
 }
 
-// Returns the wall that leaves the pieces the least room, by trying every other district. This
-// counts regions as the code does, and so also checks the choice between walls that aren't nested.
-fn innermost(model: Mosaic, name: Str, pieces: [Set<Size>], regions: [Set<Size>]) -> Text? {
-  var walls = List<(Int, Text)>()
-  for wall in model.names().filter(other => other != name) {
-    pockets = pieces.map(piece => model.walk(piece.keys()[0], tile => tile.owner != wall))
-    if pockets.any(pocket => pocket.has(0)) { continue }
-    walls.push((pockets.sum(pocket => regions.count(region => pocket.has_all(region))), wall))
-  }
-
-  walls.min()?.1
-}
-
 test "a mosaic's enclaves are those that can't walk out" (seed: u64, drawing: u64) {
   model = random_mosaic(seed)
-  regions = model.pieces(tile => tile.owner is none)
-    + model.names().flat_map(name => model.pieces(tile => tile.owner == name))
+  regions = model.regions()
   var expected = Found {}
   for name in model.names() {
     pieces = model.pieces(tile => tile.owner == name)
-    if innermost(model, name, pieces, regions) is some(wall) {
+    if model.tightest_wall(name, pieces, regions) is some(wall) {
       expected.districts.push("{name} in {wall}")
     }
 
     for piece in pieces {
-      wall = innermost(model, name, [copy piece], regions) else continue
+      wall = model.tightest_wall(name, [copy piece], regions) else continue
       expected.pieces.push("{name} {model.area(piece)} in {wall}")
     }
   }

@@ -204,6 +204,31 @@ pub fn Mosaic.pieces(self, is_allowed: fn(Tile) -> Bool) -> List<Set<Size>> {
   pieces
 }
 
+// Returns the outside, the gaps and every district's pieces.
+pub fn Mosaic.regions(self) -> List<Set<Size>> {
+  @pieces(tile => tile.owner is none)
+    + @names().flat_map(name => @pieces(tile => tile.owner == name))
+}
+
+// Returns the wall that leaves the pieces the least room, by trying every other district. This
+// counts regions as the code does, and so also checks the choice between walls that aren't nested.
+pub fn Mosaic.tightest_wall(self, name: Str, pieces: [Set<Size>], regions: [Set<Size>]) -> Text? {
+  var walls = List<(Int, Text)>()
+  for wall in @names().filter(other => other != name) {
+    pockets = pieces.map(piece => @walk(piece.keys()[0], tile => tile.owner != wall))
+    if pockets.any(pocket => pocket.has(0)) { continue }
+    walls.push((pockets.sum(pocket => regions.count(region => pocket.has_all(region))), wall))
+  }
+
+  walls.min()?.1
+}
+
+// Returns a piece's westernmost corner as it's written, and in a tie the southernmost.
+pub fn Mosaic.first_spot(self, piece: Set<Size>) -> Spot {
+  spots = piece.keys().flat_map(tile => @tiles[tile].corners).map(spot => @slanted(spot))
+  spots.min() else panic("a piece has a tile")
+}
+
 pub fn Mosaic.area(self, piece: Set<Size>) -> Int {
   piece.size * (@slant.0 * @slant.3 - @slant.1 * @slant.2).abs()
 }

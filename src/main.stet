@@ -27,13 +27,20 @@ Options is cli.Cli {
 
 type Failure = bad_input(Text) | write_failed(Text)
 
-fn read_atlas(options: Options) -> Atlas {
-  source = io.reader_or_stdin(options.outlines.path()).read_all() catch e {
-    fail Failure.bad_input("{e}")
+// Also returns which file standard input was, after `- < file`, since no argument names that one.
+fn read_source(outlines: cli.FileOrDash) -> (List<u8>, io.Stat?) {
+  if outlines.file() is none and io.open_stdin() is some(file) {
+    return (file.read_all(), file.stat())
   }
 
+  (io.reader_or_stdin(outlines.path()).read_all(), none)
+}
+
+fn read_atlas(options: Options) -> (Atlas, io.Stat?) {
+  (source, redirected) = read_source(options.outlines) catch e { fail Failure.bad_input("{e}") }
   map = geojson.read(source, options.name) catch e { fail Failure.bad_input(e.public_message()) }
-  atlas.of(map) catch e { fail Failure.bad_input(e.reason) }
+  found = atlas.of(map) catch e { fail Failure.bad_input(e.reason) }
+  (found, redirected)
 }
 
 fn check_groups(file: cli.File?, found: Atlas) -> List<Verdict> {
@@ -42,9 +49,15 @@ fn check_groups(file: cli.File?, found: Atlas) -> List<Verdict> {
   groups.check(source, found) catch e { fail Failure.bad_input("--groups: {e.reason}") }
 }
 
-// `keep` lists the other files of this run, which the output mustn't replace.
-fn save(file: cli.File, contents: Str, keep: [cli.File?]) {
+// `keep` and `redirected` are the other files of this run, which the output mustn't replace.
+fn save(file: cli.File, contents: Str, keep: [cli.File?], redirected: io.Stat?) {
   {
+    if redirected is some(input)
+        and io.stat(file.path()) is some(output)
+        and input.is_same_file(output) {
+      fail Failure.bad_input("{file} is standard input, and would be overwritten")
+    }
+
     for other in keep {
       if other is some(kept) and io.is_same_file(file.path(), kept.path()) {
         fail Failure.bad_input("{file} is named twice, and would be overwritten")
@@ -59,12 +72,15 @@ fn save(file: cli.File, contents: Str, keep: [cli.File?]) {
 
 // Returns 1 if a group doesn't hang together.
 fn run(options: Options) -> u8 {
-  found = read_atlas(options)
+  (found, redirected) = read_atlas(options)
   verdicts = check_groups(options.groups, found)
   (outlines, proposed) = (options.outlines.file(), options.groups)
-  if options.table is some(file) { save(file, report.neighbor_csv(found), [outlines, proposed]) }
+  if options.table is some(file) {
+    save(file, report.neighbor_csv(found), [outlines, proposed], redirected)
+  }
+
   if options.map is some(file) {
-    save(file, picture.svg(found), [outlines, proposed, options.table])
+    save(file, picture.svg(found), [outlines, proposed, options.table], redirected)
   }
 
   io.with_stdout(add => add(report.text(found, verdicts))) catch e {

@@ -133,6 +133,17 @@ test "an output never replaces an input, and one that can't be saved is reported
   })
 }
 
+test "neither output replaces either input" with scenarios {
+  (option, input) = (each("--table", "--map"), each("in", "groups"))
+  with_map(town(), () => {
+    scenarios.write_file("groups", "group,district\nUpper,North\n")
+    before = scenarios.read_file(input)
+    expect run_command("in --groups groups {option} {input}")
+      == refusal("{input} is named twice, and would be overwritten")
+    expect scenarios.read_file(input) == before
+  })
+}
+
 test "extra corners and the order of the outlines change nothing" (seed: u64) with scenarios {
   model = random_mosaic(seed)
   with_map(model.drawn(1), () => {

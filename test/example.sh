@@ -13,3 +13,15 @@ grep -qx 'Midtown,Harbor,1' neighbors.csv
 
 cat "$example/county.geojson" | "$PROGRAM" - > piped.txt
 [ "$(head -n 1 piped.txt)" = "$(head -n 1 report.txt)" ]
+
+# An output mustn't replace the file that standard input comes from.
+cp "$example/county.geojson" input.geojson
+for option in --table --map; do
+  code=0
+  "$PROGRAM" - "$option" input.geojson < input.geojson > /dev/null 2> error.txt || code=$?
+  [ "$code" = 2 ] || { echo "$option: expected exit code 2, but got $code"; exit 1; }
+  grep -q 'input.geojson is standard input' error.txt
+  cmp "$example/county.geojson" input.geojson
+done
+
+"$PROGRAM" - --table neighbors.csv < input.geojson | cmp - piped.txt

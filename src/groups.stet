@@ -28,14 +28,24 @@ pub fn check(source: Str, found: Atlas) -> List<Verdict> fails BadGroups {
 
   districts_beside = contacts.neighbor_lists(found.map.names.size, found.neighbors.keys())
   regions_beside = layout.regions_beside(found.plan)
-  read(source, found.map.names).map((group, members) => {
+  groups = read(source, found.map.names).entry_list()
+  var verdicts = List<Verdict>()
+  for done, MapEntry { key: group, value: members } in groups {
+    // Each verdict so far is right. Without this, the proof takes a long search.
+    invariant verdicts.size == done and every i, verdict in verdicts {
+      verdict.group == groups[i].key
+        and verdict.hangs_together() == is_connected(groups[i].value, found.neighbors)
+    }
+
     land = Set.of(members.keys().flat_map(district => found.pieces[district]))
-    Verdict {
+    verdicts.push(Verdict {
       group,
       parts: sorted_parts(members, found, districts_beside),
       pieces_of_land: linked_parts(land, regions_beside).size,
-    }
-  })
+    })
+  }
+
+  verdicts
 }
 
 // Whether, however the members are split in two, the table has a pair of neighbors across the

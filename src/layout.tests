@@ -96,6 +96,24 @@ test "one mistake in a district's outlines doesn't cancel another" {
   expect lay_out(shapes) fails Overlap { first: 1, second: 1, .. }
 }
 
+test "of several stray holes, the same one is reported in any order" {
+  var shapes: List<Text> = [
+    "A: 20,0 21,0 20,1 / 1,1 2,1 1,2",
+    "A: 30,0 31,0 30,1 / 5,1 6,1 5,2",
+    "B: 40,0 41,0 40,1 / 1,1 2,1 1,2",
+    "A: 1,1 2,1 1,2",
+    "A: 5,1 6,1 5,2",
+    "B: 1,1 2,1 1,2",
+  ]
+  shapes.swap(0, each(0..3))
+  _ = lay_out(shapes) catch Overlap(found) {
+    expect found == overlap(Point.of(1, 1).place(), 0, 0)
+    return
+  }
+
+  panic("the holes were accepted")
+}
+
 test "a district may have an island in its own lake" {
   expect regions(["A: {box(0, 0, 9, 9)} / {box(1, 1, 8, 8)}", "A: {box(2, 2, 7, 7)} / 3,3 5,3 3,5"])
     == "A 32, gap 24, A 23, gap 2"
@@ -125,6 +143,18 @@ test "a mosaic with one shape too many is refused" (seed: u64, drawing: u64) {
   for misfit in model.misfits.first_items(4) {
     crowded = Mosaic { ..model, shapes: model.shapes + [misfit] }
     expect lay_out(crowded.drawn(drawing)) fails Overlap { .. }
+  }
+}
+
+test "a refusal names the shape that doesn't fit, and a district under it" (seed: u64) {
+  model = random_mosaic(seed)
+  for misfit in model.misfits.first_items(4) {
+    crowded = Mosaic { ..model, shapes: model.shapes + [misfit] }
+    _ = lay_out(crowded.drawn(seed)) catch Overlap { first, second, .. } {
+      named = [first, second].map(district => crowded.names()[district])
+      expect model.owners_under(misfit)
+        .any(owner => [copy owner, copy misfit.name].sorted() == named)
+    }
   }
 }
 

@@ -100,6 +100,10 @@ test "groups are judged, and one that falls apart sets the exit code" with scena
 
       """)
 
+    scenarios.write_file("groups", "district,group\nSpit,Shore\nNorth,Shore\nEast,Alone\n")
+    expect run_command("in --groups groups").exit_code == 1
+    expect run_command("in --groups missing") == refusal(`"missing": no such file or folder`)
+
     scenarios.write_file("groups", good + "Sprit,Shore\n")
     expect run_command("in --groups groups")
       == refusal(`--groups: the map has no district named "Sprit"`)

@@ -133,6 +133,10 @@ fn Shape.covers(self, tile: Tile) -> Bool {
   is_inside(tile, @rings[0]) and not @rings[1..].any(hole => is_inside(tile, hole))
 }
 
+pub fn Mosaic.owners_under(self, shape: Shape) -> List<Text> {
+  @tiles.filter(tile => shape.covers(tile)).filter_map(tile => tile.owner)
+}
+
 fn Mosaic.place(edit self, shape: Shape) {
   if @tiles.any(tile => tile.owner is not none and shape.covers(tile)) {
     return @misfits.push(shape)

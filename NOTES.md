@@ -6,6 +6,9 @@
 - **Should a corner that nearly lies on an edge count as on it?** No: the spec says "exact", so
   there's no tolerance. A corner that was rounded off a slanted edge makes either an overlap, which
   is refused, or a thin gap, which is reported.
+- **Is a ring that crosses itself answered, if it covers no land twice?** Not where its edges only
+  pass straight through the crossing, even if one has a corner there. It's refused without that
+  corner, and the spec says that adding one changes no result.
 - **Does a group hang together if a member has an island?** Yes, provided that its districts are
   linked by shared borders. The report adds how many pieces the group's land is in.
 - **Is a district surrounded if it has only one neighbor, or shares a hole with others?** It's
@@ -17,7 +20,8 @@
    corners are. Touching at a point doesn't count.
 2. Neighbors never get the same color.
 3. All pieces of one district get the same color.
-4. Adding a corner along a straight edge changes no result.
+4. Adding a corner along a straight edge changes no result, not even the words of a refusal for an
+   overlap.
 5. A district or a piece is called surrounded exactly when one other district cuts it off from the
    outside.
 6. A group is said to hang together exactly when shared borders link all of its districts.
@@ -46,5 +50,6 @@
   blank group or a district that isn't on the map.
 - Lengths and areas are shown to six digits, or to the whole unit if they're larger than that.
 - In the CSV table, a name that a spreadsheet would run as a formula gets a ' before it.
-- An output file that's also an input, or the other output, is refused.
+- An output file that's also an input, or the other output, is refused. That includes the file that
+  standard input is redirected from.
 - A piece is labeled in the picture if its name fits. Every district has its name as a tooltip.

@@ -64,25 +64,57 @@ A file of 100 MB with 111,000 districts took 6 seconds and 500 MB of memory.
 
 ## What's proved
 
+The proofs start from the outlines as they've been read, and end at what's been found about the
+map. src/meaning.stet says what "share a border" means there: on some part of some line, the edges
+of the two districts have their land on opposite sides.
+
+For every map that's answered:
+
+- Two districts are in the neighbor table exactly when their outlines share a border of positive
+  length, wherever their corners are. Such a pair is never also recorded as a corner contact.
+- Each district gets one color number, and two that share a border never get the same one.
+- Every border that's found has a length, and has the districts on each side that the outlines put
+  there. No part of an outline is missed, except where it has the same thing on both sides.
+- A group is judged to hang together exactly when the map's own neighbor table links all of its
+  members, through members alone. This starts from the groups as they've been read.
+- A piece or a whole district is recorded as surrounded exactly when one other district cuts it off
+  from the outside, and the district that's named does. This starts from the regions that the sweep
+  found.
+
+On the way there:
+
 - The test of which side of a line a point is on is exact, for numbers of any size.
-- Along one line, every stretch of border that's found has a positive length and has the districts
-  that the line's edges put there. None is missed, and none ends at a corner where nothing changes.
-- Two districts are recorded as neighbors exactly when one of the borders that were found runs
-  between them, and such a pair is never also recorded as a corner contact.
-- Each district gets one color number, and none of those borders has the same number on both sides.
-- Given its members and who borders whom, a group is split into parts that leave out no member, are
-  each linked inside, and have no link to a member outside. There's a second part only if the first
-  can't reach it.
+- Two edges are grouped together exactly when they lie on one line.
+- No stretch of border along a line ends at a corner where nothing changes.
+- Matching the edges on a line refuses a map only where two of them have their land on the same
+  side.
+
+No proof says that a good map is answered, or that the program doesn't panic.
+
+## What's checked on every run
+
+The geometry of the sweep, which cuts the borders where they meet and finds the regions between
+them, isn't proved. The proofs above rest on these checks, and the program panics if one fails:
+
+- The corners are numbered in their order from west to east, with none twice.
+- Each cut is within the border that it cuts, and the sweep finishes every border.
+- The region on each side of a border belongs to the district on that side.
 
 ## What's only tested
 
 The rest is tested, mostly against slow models on random maps, and on a wall of 100,000 districts:
 
-- Reading the files, grouping edges by their lines, and building borders and pieces from the
-  stretches. So the whole way from outlines to neighbors is tested, and only its middle is proved.
-- That extra corners along straight edges leave the report and the picture the same, byte for byte.
-- Finding overlaps, corner contacts, enclaves, detached pieces and gaps, and all lengths and areas.
-- That the report, the table and the picture show what was found, with one fill for all of a
-  district's pieces and a different fill for each color number.
+- Reading the files.
+- That a map is refused exactly when its outlines overlap or cross themselves, and at a place where
+  they do.
+- That extra corners along straight edges, and the order of the features, leave the report, the
+  picture or the refusal the same, byte for byte.
+- That each region is one whole piece or gap, which piece is the main one, and all lengths, areas
+  and corner contacts.
+- That the innermost of several surrounding districts is named.
+- The parts that are listed for a group that falls apart, and the number of pieces of its land.
+- That the report, the table, the picture and the exit code show what was found, with one fill for
+  all of a district's pieces and a different fill for each color number.
+- That an output never replaces an input.
 - That the colors are few. The tested maps of one-piece districts take at most four, but the search
   doesn't promise the fewest, and districts in several pieces can need more.

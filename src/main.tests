@@ -148,6 +148,15 @@ test "neither output replaces either input" with scenarios {
   })
 }
 
+test "a file that's named as both outputs is left as it was" with scenarios {
+  with_map(town(), () => {
+    scenarios.write_file("out", "last week's map")
+    expect run_command("in --table out --map out")
+      == refusal("out is named twice, and would be overwritten")
+    expect scenarios.read_file("out") == "last week's map"
+  })
+}
+
 test "extra corners and the order of the outlines change nothing" (seed: u64) with scenarios {
   model = random_mosaic(seed)
   with_map(model.drawn(1), () => {

@@ -72,6 +72,10 @@ fn save(file: cli.File, contents: Str, keep: [cli.File?], redirected: io.Stat?) 
 
 // Returns 1 if a group doesn't hang together.
 fn run(options: Options) -> u8 {
+  // A run that's refused hasn't saved anything.
+  claim if fails Failure.bad_input(_) { io.save_or_print never called }
+  claim never uses files except [files.read, io.save_or_print]
+
   (found, redirected) = read_atlas(options)
   verdicts = check_groups(options.groups, found)
   (outlines, proposed) = (options.outlines.file(), options.groups)

@@ -1,4 +1,5 @@
 // These tests run the real main on a simulated machine.
+import file_details
 import random
 import server/scenarios { CommandResult, run_command }
 import ./mosaic { Mosaic, Shape, random_mosaic }
@@ -154,6 +155,47 @@ test "a file that's named as both outputs is left as it was" with scenarios {
     expect run_command("in --table out --map out")
       == refusal("out is named twice, and would be overwritten")
     expect scenarios.read_file("out") == "last week's map"
+  })
+}
+
+// Names for an output, each with the file that it leads to. The last two files don't exist yet.
+const spellings: List<(Text, Text)> = [
+  ("in", "in"),
+  ("to_in", "in"),
+  ("groups", "groups"),
+  ("old", "old"),
+  ("./old", "old"),
+  ("to_old", "old"),
+  ("new", "new"),
+  ("./new", "new"),
+  ("to_new", "new"),
+  ("other", "other"),
+]
+
+fn all_files() -> Map<Text, Text?> {
+  Map.of(spellings, ((_, file)) => (copy file, scenarios.read_file(file)))
+}
+
+test "a run saves both outputs and nothing else, or is refused and saves nothing" with scenarios {
+  (table, map) = (spellings[each(0..spellings.size)], spellings[each(0..spellings.size)])
+  with_map(town(), () => {
+    scenarios.write_file("groups", "group,district\nUpper,North\n")
+    scenarios.write_file("old", "last week's map")
+    file_details.make_symlink("in", "to_in")
+    file_details.make_symlink("old", "to_old")
+    file_details.make_symlink("new", "to_new")
+    expect run_command("in --table a.csv --map a.svg").exit_code == 0
+
+    var expected = all_files()
+    are_apart = Set<Text>.of(["in", "groups", table.1, map.1]).size == 4
+    if are_apart {
+      expected[table.1] = scenarios.read_file("a.csv")
+      expected[map.1] = scenarios.read_file("a.svg")
+    }
+
+    result = run_command("in --groups groups --table {table.0} --map {map.0}")
+    expect result.exit_code == if are_apart { 0 } else { 2 }
+    expect all_files() == expected
   })
 }
 

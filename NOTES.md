@@ -26,6 +26,7 @@
    outside.
 6. A group is said to hang together exactly when shared borders link all of its districts.
 7. A map whose outlines overlap is refused, and never given an answer.
+8. A run that's refused, with exit code 2, saves nothing.
 
 ## Other rules
 - Parts of a district that share a border are one piece, and parts that only touch are two. The
@@ -51,5 +52,6 @@
 - Lengths and areas are shown to six digits, or to the whole unit if they're larger than that.
 - In the CSV table, a name that a spreadsheet would run as a formula gets a ' before it.
 - An output file that's also an input, or the other output, is refused. That includes the file that
-  standard input is redirected from.
+  standard input is redirected from. If the picture can't be written, the table is still saved, as
+  when two new names turn out to be one file on a disk that ignores case.
 - A piece is labeled in the picture if its name fits. Every district has its name as a tooltip.

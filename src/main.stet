@@ -1,5 +1,6 @@
 // The command: reads the files, and leaves the geometry to modules that use no ports.
 import cli
+import file_details
 import io
 import system
 import ./atlas { Atlas }
@@ -49,22 +50,62 @@ fn check_groups(file: cli.File?, found: Atlas) -> List<Verdict> {
   groups.check(source, found) catch e { fail Failure.bad_input("--groups: {e.reason}") }
 }
 
-// `keep` and `redirected` are the other files of this run, which the output mustn't replace.
-fn save(file: cli.File, contents: Str, keep: [cli.File?], redirected: io.Stat?) {
+// Refuses an output that would replace an input, or the other output.
+fn check_outputs(options: Options, redirected: io.Stat?) {
   {
-    if redirected is some(input)
-        and io.stat(file.path()) is some(output)
-        and input.is_same_file(output) {
-      fail Failure.bad_input("{file} is standard input, and would be overwritten")
-    }
+    for output in [options.table, options.map] {
+      file = output else continue
+      if redirected is some(input)
+          and io.stat(file.path()) is some(existing)
+          and input.is_same_file(existing) {
+        fail Failure.bad_input("{file} is standard input, and would be overwritten")
+      }
 
-    for other in keep {
-      if other is some(kept) and io.is_same_file(file.path(), kept.path()) {
-        fail Failure.bad_input("{file} is named twice, and would be overwritten")
+      for input in [options.outlines.file(), options.groups] {
+        if input is some(kept) and io.is_same_file(file.path(), kept.path()) {
+          fail named_twice(file)
+        }
       }
     }
 
-    io.save_or_print(file.path(), add => add(contents))
+    if options.table is some(table) and options.map is some(map) and are_one_output(table, map) {
+      fail named_twice(map)
+    }
+  } catch io.Error(e) {
+    fail Failure.write_failed("{e}")
+  }
+}
+
+fn named_twice(file: cli.File) -> Failure {
+  :bad_input("{file} is named twice, and would be overwritten")
+}
+
+fn are_one_output(first: cli.File, second: cli.File) -> Bool {
+  if io.stat(first.path()) is not none or io.stat(second.path()) is not none {
+    return io.is_same_file(first.path(), second.path())
+  }
+
+  // Neither exists yet, so compare where they'd be saved.
+  (a, b) = (file_details.resolve_link(first.path()), file_details.resolve_link(second.path()))
+  io.is_within(a, b) and io.is_within(b, a)
+}
+
+fn save_outputs(options: Options, found: Atlas) {
+  claim never (fails Failure.bad_input(_))
+
+  {
+    if options.table is some(file) {
+      io.save_or_print(file.path(), add => add(report.neighbor_csv(found)))
+    }
+
+    file = options.map else return
+
+    // On a disk that ignores case, two new names can turn out to be one file.
+    if options.table is some(table) and io.is_same_file(file.path(), table.path()) {
+      fail Failure.write_failed("{file} would overwrite the table that was just saved")
+    }
+
+    io.save_or_print(file.path(), add => add(picture.svg(found)))
   } catch io.Error(e) {
     fail Failure.write_failed("{e}")
   }
@@ -78,15 +119,8 @@ fn run(options: Options) -> u8 {
 
   (found, redirected) = read_atlas(options)
   verdicts = check_groups(options.groups, found)
-  (outlines, proposed) = (options.outlines.file(), options.groups)
-  if options.table is some(file) {
-    save(file, report.neighbor_csv(found), [outlines, proposed], redirected)
-  }
-
-  if options.map is some(file) {
-    save(file, picture.svg(found), [outlines, proposed, options.table], redirected)
-  }
-
+  check_outputs(options, redirected)
+  save_outputs(options, found)
   io.with_stdout(add => add(report.text(found, verdicts))) catch e {
     fail Failure.write_failed("{e}")
   }

@@ -199,6 +199,18 @@ test "a run saves both outputs and nothing else, or is refused and saves nothing
   })
 }
 
+test "on a disk that ignores case, the picture doesn't replace the table" with scenarios {
+  with_map(town(), () => {
+    scenarios.main_host().edit_disk(disk => { disk.ignores_case = true })
+    expect run_command("in --table out --map OUT") == CommandResult {
+      exit_code: 3,
+      stderr: "borders: OUT would overwrite the table that was just saved\n",
+    }
+
+    expect scenarios.read_file("out") is some(saved) and saved.starts_with("district,")
+  })
+}
+
 test "extra corners and the order of the outlines change nothing" (seed: u64) with scenarios {
   model = random_mosaic(seed)
   with_map(model.drawn(1), () => {

@@ -25,3 +25,8 @@ for option in --table --map; do
 done
 
 "$PROGRAM" - --table neighbors.csv < input.geojson | cmp - piped.txt
+
+# Both outputs may be pipes, which have no path to compare.
+{ "$PROGRAM" input.geojson --table /dev/fd/3 --map /dev/fd/4 4>&1 > /dev/null | cat > piped.svg; } 3>&1 |
+  cmp - neighbors.csv
+cmp piped.svg county.svg

@@ -264,6 +264,16 @@ test "a map that can't be trusted is refused" with scenarios {
   })
 }
 
+test "a twisted ring or a stray hole isn't blamed on the district next to it" with scenarios {
+  (broken, place) = each(
+    ("B: 4,0 10,6 10,-2 4,4", "(4, 0)"),
+    ("B: {box(4, 0, 8, 4)} / {box(1, 1, 2, 2)}", "(1, 1)"),
+  )
+  with_map(["A: {box(0, 0, 4, 4)}", broken], () => {
+    expect run_command("in") == refusal("B overlaps itself, or has a hole outside it, near {place}")
+  })
+}
+
 test "a crossing's place doesn't depend on the digits that other corners have" with scenarios {
   square = each("A: 0,0 4,0 4,4 0,4", "A: 0,0 0.001,0 4,0 4,4 0,4")
   with_map([square, "B: -1,1 3,2 -1,2"], () => {

@@ -158,16 +158,22 @@ test "a refusal names the shape that doesn't fit, and a district under it" (seed
   }
 }
 
-test "scribbles are refused at a place where they overlap, and only if they do" (seed: u64) {
+test "scribbles are refused only if they overlap, with a true place and true names" (seed: u64) {
   var rng = random.new(seed), shapes = List<Shape>()
   for _ in 0..20 {
     var tried = scribbles.with_another_ring(shapes, edit rng)
     if rng.below(2) == 0 { tried = scribbles.with_another_ring(tried, edit rng) }
     map = geojson.read(map_json(scribbles.written(tried)), "name")
-    plan = of(map) catch Overlap { near, .. } {
+    plan = of(map) catch Overlap { near, first, second } {
       [x, y] = [near.x, near.y].filter_map(scaled => scaled.divide_to_float(near.divisor))
         else panic("both are small")
-      expect scribbles.has_overlap_at(tried, (x, y)) or scribbles.has_knot_at(tried, (x, y))
+      if first == second {
+        own = tried.filter(shape => shape.name == map.names[first])
+        expect scribbles.has_overlap_at(own, (x, y)) or scribbles.has_knot_at(own, (x, y))
+      } else {
+        expect scribbles.share_land_at(tried, [map.names[first], map.names[second]], (x, y))
+      }
+
       continue
     }
 

@@ -111,13 +111,29 @@ pub fn has_overlap(shapes: [Shape]) -> Bool {
   false
 }
 
-// Looks on both sides of each edge's direction, all round the place.
-pub fn has_overlap_at(shapes: [Shape], place: Sample) -> Bool {
-  all_edges(shapes).any(((a, b)) => [1e-4, -1e-4].any(step => {
+// Returns points on both sides of each edge's direction, all round the place.
+fn samples_around(shapes: [Shape], place: Sample) -> List<Sample> {
+  var samples = List<Sample>()
+  for (a, b) in all_edges(shapes) {
     (dx, dy) = (F64(b.0 - a.0), F64(b.1 - a.1))
-    owners(shapes, (place.0 + step * dx - hair * dy, place.1 + step * dy + hair * dx)) is none
-      or owners(shapes, (place.0 + step * dx + hair * dy, place.1 + step * dy - hair * dx)) is none
-  }))
+    for step in [1e-4, -1e-4] {
+      for aside in [hair, -hair] {
+        samples.push((place.0 + step * dx - aside * dy, place.1 + step * dy + aside * dx))
+      }
+    }
+  }
+
+  samples
+}
+
+pub fn has_overlap_at(shapes: [Shape], place: Sample) -> Bool {
+  samples_around(shapes, place).any(at => owners(shapes, at) is none)
+}
+
+// Whether some land at the place is in a polygon of each of the two districts.
+pub fn share_land_at(shapes: [Shape], names: [Text], place: Sample) -> Bool {
+  samples_around(shapes, place)
+    .any(at => names.all(name => shapes.any(shape => owners([copy shape], at) == [copy name])))
 }
 
 // Whether a ring goes straight through the place on three lines, and never turns there. That's the

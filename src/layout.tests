@@ -53,6 +53,14 @@ test "a corner along an edge doesn't excuse a ring that crosses itself there" {
   expect lay_out(["A: 2,0 1,2 {middle} -1,-2 1,-2 -1,2 -2,0"]) fails Overlap { .. }
 }
 
+test "a neighbor's corner doesn't excuse a ring that crosses itself there" {
+  expect lay_out(["A: 2,0 1,2 -1,-2 1,-2 -1,2 -2,0", "B: 0,0 1,2 -1,2"]) fails Overlap {
+    first: 0,
+    second: 0,
+    ..,
+  }
+}
+
 test "a ring may pass through itself at a point where it turns" {
   expect regions([
     each(

@@ -191,3 +191,28 @@ test "scribbles are refused only if they overlap, with a true place and true nam
     shapes = tried
   }
 }
+
+fn is_refused(shapes: [Shape]) -> Bool {
+  _ = lay_out(scribbles.written(shapes)) catch Overlap(_) { return true }
+  false
+}
+
+test "a polygon that's refused by itself is refused on any map" (seed: u64) {
+  var rng = random.new(seed)
+  knot = [Shape { name: "K", rings: [scribbles.knot(edit rng)] }]
+  expect is_refused(knot)
+  for _ in 0..40 {
+    alone = if rng.below(2) == 0 {
+      copy knot[..]
+    } else {
+      scribbles.with_another_ring([], edit rng)
+    }
+
+    if not is_refused(alone) { continue }
+    var shapes = scribbles.with_another_ring(alone, edit rng)
+
+    // A corner in the middle is the likeliest to make a difference.
+    if shapes.size > 1 and rng.below(2) == 0 { shapes[1].rings[0][0] = scribbles.middle }
+    expect is_refused(shapes)
+  }
+}

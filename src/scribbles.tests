@@ -29,6 +29,19 @@ pub fn with_another_ring(shapes: [Shape], edit rng: Rng) -> List<Shape> {
   longer
 }
 
+// The middle of the grid.
+pub const middle: Spot = (2, 2)
+
+// Returns a ring of three wedges, whose edges pass straight through the middle. It crosses itself
+// and covers no land twice, which a scribble hardly ever does.
+pub fn knot(edit rng: Rng) -> List<Spot> {
+  var ways: List<Spot> = [(2, 0), (2, 1), (1, 1), (1, 2), (0, 1), (-1, 2), (-2, 2), (-2, 1)]
+  while ways.size > 3 { _ = ways.remove(rng.below(ways.size)) }
+  [(0, 1), (1, 1), (1, -1), (2, -1), (2, 1), (0, -1)].map(
+    ((way, sign)) => (middle.0 + sign * ways[way].0, middle.1 + sign * ways[way].1)
+  )
+}
+
 // Writes the shapes for `samples.map_json`, with each edge cut into equal `parts`. That has to
 // divide 1000.
 pub fn written(shapes: [Shape], parts: Int = 1) -> List<Text> {

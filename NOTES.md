@@ -43,6 +43,8 @@
 - A district whose own polygons overlap is refused too, and so are a hole that's outside its own
   polygon and a ring that crosses itself. A ring may pass through itself at a point where it turns,
   if it still goes once round all that it encloses.
+- Each ring and each polygon is judged by itself, before any two are compared. So a refusal names
+  two districts only where they share land.
 - A coordinate may have 100 digits on each side of the decimal point, since 1e999999999 would fill
   the memory. The JSON reader takes files of up to 1 GiB.
 - A name is text or a number that isn't blank, and names match exactly. Districts are listed by

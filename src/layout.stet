@@ -7,6 +7,7 @@ part proofs/layout
 
 import big { Integer }
 import graph { UnionFind }
+import parallel
 import ./geometry { Point, Side }
 import ./lines { Line }
 import ./meaning
@@ -55,23 +56,25 @@ pub spec fn Layout.are_beside(self, a: RegionId, b: RegionId) -> Bool {
 pub fn of(map: Outlines) -> Layout fails Overlap {
   claim if succeeds { result.is_true_to(map) }
 
-  plan = sweep_across(map)
   check_parts(map)
-  plan
+  sweep_across(map)
 }
 
 // A sweep sees only the sum of a district's rings, in which a stray hole or a twisted ring could
-// cancel an overlap. So each part is also swept by itself.
+// cancel an overlap, or look like one with a neighbor. So each part is first swept by itself.
 fn check_parts(map: Outlines) {
-  var overlaps = List<Overlap>()
-  for part in map.parts() {
-    _ = sweep_across(map.only(part)) catch found { overlaps.push(found) }
-  }
+  overlaps =
+    parallel.map(map.parts(), part => overlap_in(map.only(part))).filter_map(found => found)
 
   // Any choice will do that doesn't depend on the order of the input.
   if overlaps.min_by(found => (found.first, map.scale.position(found.near))) is some(first) {
     fail first
   }
+}
+
+fn overlap_in(map: Outlines) -> Overlap? {
+  _ = sweep_across(map) catch found { return found }
+  none
 }
 
 fn sweep_across(map: Outlines) -> Layout fails Overlap {

@@ -17,19 +17,13 @@ pub data Outlines {
   scale: Scale,
 } where every i in 1..points.size { points[i - 1].is_before(points[i]) }
 
-// Returns each ring, and each polygon with its holes, that isn't all of its district.
+// Returns each ring, and each polygon that has holes.
 pub fn Outlines.parts(self) -> List<[Ring]> {
-  var ring_counts = List.filled(@names.size, 0)
-  for ring in @rings { ring_counts[ring.district] += 1 }
-
   var parts = List<[Ring]>(), start = 0
   for i, ring in @rings {
     if not ring.is_hole { start = i }
-    if ring_counts[ring.district] > 1 { parts.push(@rings[i..i + 1]) }
-    is_last_hole = ring.is_hole and @rings.get(i + 1)?.is_hole != true
-    if is_last_hole and ring_counts[ring.district] > i + 1 - start {
-      parts.push(@rings[start..i + 1])
-    }
+    parts.push(@rings[i..i + 1])
+    if ring.is_hole and @rings.get(i + 1)?.is_hole != true { parts.push(@rings[start..i + 1]) }
   }
 
   parts

@@ -61,6 +61,10 @@ test "a neighbor's corner doesn't excuse a ring that crosses itself there" {
   }
 }
 
+test "a spike doesn't excuse a ring that crosses itself at its foot" {
+  expect lay_out(["A: 2,0 1,2 -1,-2 1,-2 -1,2 -2,0 0,0 0,5 0,0"]) fails Overlap { .. }
+}
+
 test "a ring may pass through itself at a point where it turns" {
   expect regions([
     each(

@@ -250,6 +250,29 @@ test "extra corners change nothing for scribbles, answered or not" (seed: u64) w
   })
 }
 
+test "spikes change nothing for scribbles and knots, answered or not" (seed: u64) with scenarios {
+  var rng = random.new(seed), shapes = List<Shape>()
+  with_map([], () => {
+    for _ in 0..8 {
+      var tried = scribbles.with_another_ring(shapes, edit rng)
+      if rng.below(4) == 0 {
+        tried = [Shape { name: "A", rings: [scribbles.knot(edit rng)] }]
+      }
+
+      first = run_command("- --map first.svg", input: map_json(scribbles.written(tried)))
+      if first.exit_code == 0 { shapes = tried }
+      for edit shape in tried {
+        for edit ring in shape.rings {
+          for _ in 0..=rng.below(3) { ring = scribbles.with_spike(ring, edit rng) }
+        }
+      }
+
+      expect run_command("- --map second.svg", input: map_json(scribbles.written(tried))) == first
+      expect scenarios.read_file("first.svg") == scenarios.read_file("second.svg")
+    }
+  })
+}
+
 test "a map that can't be trusted is refused" with scenarios {
   with_map(town(), () => {
     expect run_command("missing") == refusal(`"missing": no such file or folder`)

@@ -42,6 +42,19 @@ pub fn knot(edit rng: Rng) -> List<Spot> {
   )
 }
 
+// Returns the ring with a spike, from a point of the grid on one of its edges. The spike may bend,
+// or lie along the edge, and the ring may then start anywhere on it.
+pub fn with_spike(ring: [Spot], edit rng: Rng) -> List<Spot> {
+  at = rng.below(ring.size)
+  (a, b) = edges(ring)[at]
+  steps = max((b.0 - a.0).gcd(b.1 - a.1), 1)
+  step = rng.below(steps)
+  foot = (a.0 + (b.0 - a.0) / steps * step, a.1 + (b.1 - a.1) / steps * step)
+  out = [foot] + List<Spot>.filled_by(1 + rng.below(3), _ => (rng.below(grid), rng.below(grid)))
+  var spiked = ring[..at + 1] + out + out.reversed() + ring[at + 1..]
+  spiked.split_off(rng.below(spiked.size)) + spiked
+}
+
 // Writes the shapes for `samples.map_json`, with each edge cut into equal `parts`. That has to
 // divide 1000.
 pub fn written(shapes: [Shape], parts: Int = 1) -> List<Text> {

@@ -43,22 +43,45 @@ pub fn Outlines.only(self, part: [Ring]) -> Outlines {
   Outlines { names: [], points: used.map(corner => @points[corner]), rings, scale: @scale }
 }
 
-// Says for each corner whether some ring turns there. Adding a corner along an edge can't change
-// that.
+// Says for each corner whether some ring turns there. Adding a spike, or a corner along an edge,
+// can't change that.
 pub fn Outlines.turns(self) -> List<Bool> {
   var turns = List.filled(@points.size, false)
   for ring in @rings {
-    var corners = copy ring.corners
-    corners.dedup()
-    for i in 1..corners.size {
-      next = corners[if i + 1 < corners.size { i + 1 } else { 1 }]
-      if geometry.side_of(@points[corners[i - 1]], @points[corners[i]], @points[next]) != :on {
-        turns[corners[i]] = true
-      }
-    }
+    for corner in @straightened(ring) { turns[corner] = true }
   }
 
   turns
+}
+
+// Keeps dropping a corner that's in line with the two beside it, which wears a spike down from its
+// tip.
+fn Outlines.straightened(self, ring: Ring) -> Deque<Corner> {
+  var kept = Deque<Corner>()
+  for corner in ring.corners {
+    while kept.size >= 2 and @are_in_line(kept[kept.size - 2], kept[kept.size - 1], corner) {
+      kept.pop_back()
+    }
+
+    kept.push_back(corner)
+  }
+
+  // Then the same, where the ring's ends meet.
+  while kept.size >= 3 {
+    if @are_in_line(kept[kept.size - 2], kept[kept.size - 1], kept[0]) {
+      kept.pop_back()
+    } else if @are_in_line(kept[kept.size - 1], kept[0], kept[1]) {
+      kept.pop_front()
+    } else {
+      return kept
+    }
+  }
+
+  Deque()  // It was all spikes.
+}
+
+fn Outlines.are_in_line(self, a: Corner, b: Corner, c: Corner) -> Bool {
+  geometry.side_of(@points[a], @points[b], @points[c]) == :on
 }
 
 // A point's coordinates are those of the input, with the decimal point moved `places` to the right.

@@ -47,8 +47,10 @@ pub type Atlas {
 
   claim @plan.has_pieces(@pieces) and @surrounders.are_right(@plan, @pieces)
 
-  // A pair is never both.
-  claim every pair, _ in @corner_contacts { not @neighbors.has(pair) }
+  // Two districts that share a border are never a corner contact too, in either order.
+  claim every (a, b), _ in @corner_contacts {
+    not @neighbors.has((a, b)) and not @neighbors.has((b, a))
+  }
 
 // Why a map's outlines can't be trusted, in words for the user.
 pub data BadMap { reason: Text }

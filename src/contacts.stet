@@ -81,7 +81,7 @@ fn length(map: Outlines, border: Border) -> F64 {
 
 // Returns each pair that touches without being neighbors, with the first point where it does.
 pub fn corner_contacts(plan: Layout, neighbors: Map<Pair, F64>) -> Map<Pair, Corner> {
-  claim every pair, _ in result { not neighbors.has(pair) }
+  claim every pair, _ in result { pair.0 <= pair.1 and not neighbors.has(pair) }
 
   // Each region at a corner is on the left of a border that leaves it, or the right of one that
   // arrives.
@@ -97,7 +97,7 @@ pub fn corner_contacts(plan: Layout, neighbors: Map<Pair, F64>) -> Map<Pair, Cor
   for meeting in visits.chunks_by(visit => visit.0) {
     for i, (corner, first) in meeting {
       for (_, second) in meeting[i + 1..] {
-        pair = (first, second)
+        pair = pair_of(first, second)
         if not neighbors.has(pair) and not contacts.has(pair) { contacts[pair] = corner }
       }
     }

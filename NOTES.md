@@ -5,7 +5,9 @@
   districts of the first overlap, since enclaves and pieces mean nothing on such a map.
 - **Should a corner that nearly lies on an edge count as on it?** No: the spec says "exact", so
   there's no tolerance. A corner that was rounded off a slanted edge makes either an overlap, which
-  is refused, or a thin gap, which is reported.
+  is refused, or a sliver between two districts that then aren't neighbors. An enclosed sliver is
+  reported as a gap. **One that opens onto the outside or a lake gets no warning**, as between
+  `0,0 3,1 0,1` and `1,0 2,0 2,0.666666 1,0.333333`. Listing near misses would take a tolerance.
 - **Is a ring that crosses itself answered, if it covers no land twice?** Not where its edges only
   pass straight through the crossing, even if one has a corner there. It's refused without that
   corner, and the spec says that adding one changes no result.

@@ -56,9 +56,11 @@ arguments, and with 3 if an output can't be written.
 
 Coordinates are used exactly as they're written, with no tolerance. A map whose outlines overlap is
 refused, with the place of one overlap. If two districts that you expected to be neighbors aren't,
-look for a thin gap between them in the report. The map is taken to be flat, so lengths and areas
-are in the file's own unit. Project longitudes and latitudes first if those or the picture's
-proportions matter.
+a corner may have been rounded off a slanted edge. The report lists the sliver between them as a
+gap, but not if it opens onto the outside of the map, and one that opens onto a lake is part of that.
+
+The map is taken to be flat, so lengths and areas are in the file's own unit. Project longitudes and
+latitudes first if those or the picture's proportions matter.
 
 A file of 100 MB with 111,000 districts took 6 seconds and 500 MB of memory.
 

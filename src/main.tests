@@ -85,6 +85,14 @@ test "a corner that's rounded off a slanted edge shows up as a gap" with scenari
   })
 }
 
+test "a sliver that's open to the outside of the map isn't a gap" with scenarios {
+  with_map(["A: 0,0 3,1 0,1", "B: 1,0 2,0 2,0.666666 1,0.333333"], () => {
+    report = run_command("in").stdout
+    expect report.starts_with("2 districts, 0 pairs of neighbors")
+    expect report.ends_with("Gaps that no district covers: none\n")
+  })
+}
+
 test "groups are judged, and one that falls apart sets the exit code" with scenarios {
   with_map(town() + ["West: {box(-2, 0, -1, 1)}"], () => {
     good = "district,group\nNorth,Upper\nEast,Upper\nWest,Lower\nEast,Lower\n"

@@ -11,6 +11,14 @@
 - **Is a ring that crosses itself answered, if it covers no land twice?** Not where its edges only
   pass straight through the crossing, even if one has a corner there. It's refused without that
   corner, and the spec says that adding one changes no result.
+- **Are two features with one name always one district?** Yes, so two towns called Springfield
+  become one district with a detached piece, and may link a group that would otherwise fall apart.
+  The alternative is to refuse a repeated name unless an option allows it.
+- **Is "North " the same group as "North"?** No, names match exactly. So a stray space can split a
+  group that falls apart into two that hang together, and the exit code is then 0. The alternative
+  is to refuse names that differ only in spaces or case.
+- **Should `--table out > out` be refused?** It isn't: the table replaces the report, and the exit
+  code is 0. The program doesn't look at where its standard output goes.
 - **Does a group hang together if a member has an island?** Yes, provided that its districts are
   linked by shared borders. The report adds how many pieces the group's land is in.
 - **Is a district surrounded if it has only one neighbor, or shares a hole with others?** It's
@@ -54,6 +62,7 @@
 - A district may be in several groups or in none. A groups file is refused if it has no rows, a
   blank group or a district that isn't on the map.
 - Lengths and areas are shown to six digits, or to the whole unit if they're larger than that.
+  They and the places are rounded as floats, so any digits past about the 15th aren't exact.
 - In the CSV table, a name that a spreadsheet would run as a formula gets a ' before it.
 - An output file that's also an input, or the other output, is refused. That includes the file that
   standard input is redirected from. If the picture can't be written, the table is still saved, as

@@ -55,14 +55,16 @@ It exits with 0, with 1 if a group falls apart (as one does above), with 2 for b
 arguments, and with 3 if an output can't be written.
 
 Coordinates are used exactly as they're written, with no tolerance. A map whose outlines overlap is
-refused, with the place of one overlap. If two districts that you expected to be neighbors aren't,
-a corner may have been rounded off a slanted edge. The report lists the sliver between them as a
-gap, but not if it opens onto the outside of the map, and one that opens onto a lake is part of that.
+refused, with the place of one overlap. If two districts that you expected to be neighbors aren't, a
+corner may have been rounded off a slanted edge. The report lists the sliver between them as a gap,
+but not if it opens onto the outside of the map, and one that opens onto a lake is part of that.
 
 The map is taken to be flat, so lengths and areas are in the file's own unit. Project longitudes and
 latitudes first if those or the picture's proportions matter.
 
-A file of 100 MB with 111,000 districts took 6 seconds and 500 MB of memory.
+A file of 110 MB with 111,000 districts took 10 seconds and 900 MB of memory, on four cores. Two odd
+kinds of map take time that grows with the square of their size: 100,000 strips stacked from south
+to north took up to 22 seconds, and 20,000 districts nested inside each other took 8.
 
 ## What's proved
 
@@ -91,6 +93,8 @@ On the way there:
 - Matching the edges on a line refuses a map only where two of them have their land on the same
   side.
 
+And a run that's refused for its input or its arguments never saves the table or the picture.
+
 No proof says that a good map is answered, or that the program doesn't panic.
 
 ## What's checked on every run
@@ -107,16 +111,17 @@ them, isn't proved. The proofs above rest on these checks, and the program panic
 The rest is tested, mostly against slow models on random maps, and on a wall of 100,000 districts:
 
 - Reading the files.
-- That a map is refused exactly when its outlines overlap or cross themselves, and at a place where
-  they do.
-- That extra corners along straight edges, and the order of the features, leave the report, the
-  picture or the refusal the same, byte for byte.
+- That a map is refused exactly when its outlines overlap or cross themselves, at a place where they
+  do, and with the names of the districts at fault.
+- That extra corners along straight edges, spikes with no width and the order of the features leave
+  the report, the picture or the refusal the same, byte for byte.
 - That each region is one whole piece or gap, which piece is the main one, and all lengths, areas
   and corner contacts.
 - That the innermost of several surrounding districts is named.
 - The parts that are listed for a group that falls apart, and the number of pieces of its land.
 - That the report, the table, the picture and the exit code show what was found, with one fill for
   all of a district's pieces and a different fill for each color number.
-- That an output never replaces an input.
+- That an output never replaces an input or the other output. An input that comes through a pipe
+  has no name, and so isn't protected.
 - That the colors are few. The tested maps of one-piece districts take at most four, but the search
   doesn't promise the fewest, and districts in several pieces can need more.

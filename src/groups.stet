@@ -1,5 +1,6 @@
 // Checks whether proposed groups of districts hang together.
 import csv
+import unicode
 import ./atlas { Atlas }
 import ./contacts { Pair }
 import ./layout
@@ -24,6 +25,11 @@ pub fn check(source: Str, found: Atlas) -> List<Verdict> fails BadGroups {
       result[i].group == entry.key
         and result[i].hangs_together() == is_connected(entry.value, found.neighbors)
     }
+  }
+
+  // No verdict is given on a file that spells a group's name in two ways.
+  claim if succeeds and csv.decode<Row>(source, ',') returns rows {
+    every a in rows, b in rows { not look_alike(a.group, b.group) }
   }
 
   districts_beside = contacts.neighbor_lists(found.map.names.size, found.neighbors.keys())
@@ -118,6 +124,12 @@ fn read(source: Str, names: [Text]) -> Map<Text, Set<District>> {
 
   groups
 }
+
+spec fn look_alike(a: Str, b: Str) -> Bool { a != b and plain_spelling(a) == plain_spelling(b) }
+
+// The name's words, without capitals and with one space between them. `unicode.name_key` won't do:
+// it keeps the spaces inside a name, and ignores how an accent was typed.
+fn plain_spelling(name: Str) -> Text { unicode.fold_simple(unicode.words(name).join(" ")) }
 
 // Splits the members into the sets that are linked to each other, through members alone.
 fn linked_parts(members: Set<Size>, beside: [List<Size>]) -> List<List<Size>> {

@@ -39,6 +39,67 @@ test "a file that could hide a mistake is refused" {
   expect check(source, street()) fails BadGroups { .. }
 }
 
+// Names that mustn't be taken for each other, however close they are, in small letters and in
+// capitals.
+const distinct_names: List<(Text, Text)> = [
+  ("north east", "NORTH EAST"),
+  ("northeast", "NORTHEAST"),
+  ("north-east", "NORTH-EAST"),
+  ("north\u{200b}east", "NORTH\u{200b}EAST"),
+  ("1", "1"),
+  ("01", "01"),
+  ("île du nord", "ÎLE DU NORD"),
+  ("ile du nord", "ILE DU NORD"),
+  ("i\u{302}le du nord", "I\u{302}LE DU NORD"),
+  ("maße", "MAẞE"),
+  ("masse", "MASSE"),
+  ("βόλος", "ΒΌΛΟΣ"),
+  ("юг", "ЮГ"),
+]
+
+fn white_space(edit rng: random.Rng) -> Text {
+  kinds = " \t\n\u{a0}\u{2003}\u{202f}\u{3000}".char_list()
+  var run = ""
+  for _ in 0..=rng.below(2) { run.push_char(kinds[rng.below(kinds.size)]) }
+  run
+}
+
+// Writes a name with a few slips in its spaces and capitals, or with none.
+fn mistyped(small: Str, capitals: Str, edit rng: random.Rng) -> Text {
+  var name = if rng.below(8) == 0 { white_space(edit rng) } else { "" }
+  for i, char in small.char_list() {
+    if rng.below(8) > 0 {
+      name.push_char(char)
+    } else if char == ' ' {
+      name.add(white_space(edit rng))
+    } else {
+      name.push_char(capitals.char_list()[i])
+    }
+  }
+
+  if rng.below(8) == 0 { name.add(white_space(edit rng)) }
+  name
+}
+
+test "a file is refused at the first name that's spelled a second way, and no sooner" (seed: u64) {
+  found = street()
+  var rng = random.new(seed), source = "group,district\n", spellings = Map<Int, Text>()
+  for _ in 0..20 {
+    meant = rng.below(distinct_names.size)
+    (small, capitals) = distinct_names[meant]
+    name = mistyped(small, capitals, edit rng)
+    row = "\"{name}\",{found.map.names[rng.below(4)]}\n"
+    if spellings.get(meant) is some(first) and first != name {
+      expect check(source + row + "last,A\nLAST,A\n", found) fails BadGroups(bad)
+        and bad.reason == "\"{first}\" and \"{name}\" differ only in spaces or capitals"
+    } else {
+      spellings[meant] = name
+      source.add(row)
+      expect check(source, found).map(verdict => verdict.group) == spellings.values()
+    }
+  }
+}
+
 test "a mosaic's groups are linked as the model's tiles are" (seed: u64) {
   model = random_mosaic(seed)
   var rng = random.new(seed)

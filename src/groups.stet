@@ -105,18 +105,46 @@ proof fn stays_on_one_side(part: [Size], side: [Size], members: Set<Size>, besid
 }
 
 fn read(source: Str, names: [Text]) -> Map<Text, Set<District>> {
+  // A file is refused for these faults and no others.
+  claim if csv.decode<Row>(source, ',') returns rows {
+    succeeds
+      == (not rows.is_empty()
+        and (every row in rows { names.has(row.district) and not row.group.is_blank() })
+        and every a in rows, b in rows { not look_alike(a.group, b.group) })
+  }
+
   rows = csv.decode<Row>(source, ',') catch e { fail BadGroups { reason: "{e}" } }
   if rows.is_empty() { fail BadGroups { reason: "there are no groups" } }
 
   var by_name = Map<Text, District>()
-  for district, name in names { by_name[name] = district }
+  for district, name in names {
+    invariant every other: Text { by_name.has(other) == names[..district].has(other) }
 
-  var groups = Map<Text, Set<District>>()
-  for row in rows {
+    by_name[name] = district
+  }
+
+  var groups = Map<Text, Set<District>>(), first_spellings = Map<Text, Text>()
+  for done, row in rows {
+    invariant every earlier in rows[..done] {
+      names.has(earlier.district)
+        and not earlier.group.is_blank()
+        and first_spellings.get(plain_spelling(earlier.group)) == earlier.group
+    }
+
+    invariant every plain, name in first_spellings {
+      plain == plain_spelling(name) and any earlier in rows[..done] { earlier.group == name }
+    }
+
     district = by_name.get(row.district)
       else fail BadGroups { reason: "the map has no district named \"{row.district}\"" }
     if row.group.is_blank() {
       fail BadGroups { reason: "the group of {row.district} is blank" }
+    }
+
+    first = first_spellings.get_or_insert(plain_spelling(row.group), row.group)
+    if first != row.group {
+      prove any earlier in rows { look_alike(earlier.group, row.group) }
+      fail BadGroups { reason: "\"{first}\" and \"{row.group}\" differ only in spaces or capitals" }
     }
 
     groups.get_or_insert(row.group, Set()).add(district)

@@ -128,7 +128,7 @@ test "group names that look alike are refused, and nothing is saved" with scenar
   (rows, names) = each(
     ("Center,A\nCenter ,C\n", `"Center" and "Center "`),
     ("Center,A\ncenter,B\n", `"Center" and "center"`),
-    ("Île Nord,A\nSud,B\nSud,C\n\tîle  nord,C\n", `"Île Nord" and "\tîle  nord"`),
+    ("Île Nord,A\nSud,B\nSud,C\n\tîle  nord,C\n", "\"Île Nord\" and \"\tîle  nord\""),
     ("Plan 1,A\nPlan\u{a0}1,C\n", "\"Plan 1\" and \"Plan\u{a0}1\""),
     ("up,A\ndown ,B\nDown,C\nUp,C\n", `"down " and "Down"`),
   )

@@ -58,3 +58,12 @@ paths = ElementTree.parse("map.svg").iter("{http://www.w3.org/2000/svg}path")
 fills = {path[0].text: path.get("fill") for path in paths}
 assert all(fills[a] != fills[b] for a, b in expected)
 assert len(set(fills.values())) == 4
+
+# Two group names that look alike are found with 100,000 others between them.
+with open("groups.csv", "w") as file:
+    file.write("group,district\n" + "".join(f"Plan {i},brick {i}\n" for i in range(len(features))))
+    file.write("plan 0,brick 1\n")
+
+refused = subprocess.run([os.environ["PROGRAM"], *command], text=True, capture_output=True)
+message = 'borders: --groups: "Plan 0" and "plan 0" differ only in spaces or capitals\n'
+assert (refused.returncode, refused.stdout, refused.stderr) == (2, "", message), refused.stderr

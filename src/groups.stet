@@ -143,7 +143,6 @@ fn read(source: Str, names: [Text]) -> Map<Text, Set<District>> {
 
     first = first_spellings.get_or_insert(plain_spelling(row.group), row.group)
     if first != row.group {
-      prove any earlier in rows { look_alike(earlier.group, row.group) }
       fail BadGroups { reason: "\"{first}\" and \"{row.group}\" differ only in spaces or capitals" }
     }
 

@@ -54,6 +54,18 @@ That prints:
 It exits with 0, with 1 if a group falls apart (as one does above), with 2 for bad input or
 arguments, and with 3 if an output can't be written.
 
+A groups file is refused if two group names differ only in spaces or capitals, since they may have
+been meant as one group:
+
+    borders: --groups: "Center" and "Center " differ only in spaces or capitals
+
+That covers white space at a name's ends and the length or kind of each run of it inside, including
+tabs and no-break spaces, and capitals outside English, such as Î for î. Nothing else makes names
+look alike, so any other slip makes a second group: "North East" and "Northeast" are two groups, and
+so are "1" and "01". So are names that differ in a zero-width character or in how an accent was
+typed, or where a capital depends on the language, as with SS for ß or the Turkish İ for i. A name
+that's written the same way in every row is shown as it's written. Districts' names match exactly.
+
 Coordinates are used exactly as they're written, with no tolerance. A map whose outlines overlap is
 refused, with the place of one overlap. If two districts that you expected to be neighbors aren't, a
 corner may have been rounded off a slanted edge. The report lists the sliver between them as a gap,
@@ -93,6 +105,10 @@ On the way there:
 - Matching the edges on a line refuses a map only where two of them have their land on the same
   side.
 
+Once a groups file has been read as CSV, no verdict is given if two of its group names look alike.
+It's refused exactly when it has such names, no rows, a blank group or a district that isn't on the
+map. Which names look alike is only tested.
+
 And a run that's refused for its input or its arguments never saves the table or the picture.
 
 No proof says that a good map is answered, or that the program doesn't panic.
@@ -118,6 +134,8 @@ The rest is tested, mostly against slow models on random maps, and on a wall of 
 - That each region is one whole piece or gap, which piece is the main one, and all lengths, areas
   and corner contacts.
 - That the innermost of several surrounding districts is named.
+- That group names look alike exactly when they differ only in spaces or capitals, and which two a
+  refusal gives.
 - The parts that are listed for a group that falls apart, and the number of pieces of its land.
 - That the report, the table, the picture and the exit code show what was found, with one fill for
   all of a district's pieces and a different fill for each color number.

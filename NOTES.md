@@ -1,10 +1,7 @@
 # Notes
 
 ## Open questions about the spec
-- **Do group names look alike where the capital depends on the language?** Not today: capitals are
-  paired with small letters one for one, as Unicode does by default. So "Straße" and "STRASSE" are
-  two groups, and so are the Turkish "İzmir" and "izmir", or "Işık" and "IŞIK". Folding those
-  together would also refuse different words, such as "Maße" and "Masse", or "kır" and "kir".
+None.
 
 ## Rules that must always hold
 1. Two districts are neighbors exactly when they share a border of positive length, wherever their
@@ -20,11 +17,31 @@
 8. A run that's refused, with exit code 2, saves nothing.
 9. No verdict is given on a groups file in which two group names differ only in spaces or capitals.
    Nothing else makes names look alike.
+10. With `--tolerance D`, no part of an outline moves farther than D, every district that moved is
+    listed, and no polygon's land vanishes altogether.
+11. With `--tolerance`, all the rules here are about the adjusted outlines. Extra corners along
+    straight edges and the order of the features still change no result, nor what's listed as moved.
 
 ## Other rules
-- Coordinates are exact as written, so a corner that nearly lies on an edge isn't on it. That makes
-  an overlap, which is refused, or a sliver between two districts that then aren't neighbors. A
-  sliver that opens onto the outside or a lake gets no warning.
+- Without `--tolerance`, coordinates are exact as written, so a corner that nearly lies on an edge
+  isn't on it. That makes an overlap, which is refused, or a sliver between two districts that then
+  aren't neighbors. A sliver that opens onto the outside or a lake gets no warning.
+- The tolerance D is above zero, and is written as a coordinate is: a JSON number, with the same
+  limits. So `.5`, `+1` and a number with spaces around it are refused.
+- The outlines are adjusted once, holes too, whichever districts the corners belong to. Distances
+  are exact, and "within" includes D. Only points where a ring turns are corners.
+  1. Corners are taken from west to east, and then from south to north. One that's within D of an
+     earlier corner that stayed moves to the nearest such, or the earliest in a tie.
+  2. Each edge then runs between the places where its ends went, by way of all other corners that
+     stayed and are within D of it, unless their nearest point on it is an end. It takes them in
+     order from its earlier end, and ties in the order above. All of that is measured on the edge as
+     it was drawn.
+- A run is refused if the adjustment leaves a polygon with no land where it had some, and that comes
+  before any refusal for an overlap. The message gives the first such district, and then the
+  earliest corner that such a polygon had. An empty hole may close up.
+- A district's figure under "Adjusted within the tolerance" is the farthest that one of its corners
+  moved, or that one of its edges was from a corner that it bent through. The place is the corner
+  that was moved to or bent through, and the earliest in a tie. A figure of zero isn't listed.
 - Features with one name are one district, even two unrelated towns called Springfield.
 - Parts of a district that share a border are one piece, and parts that only touch are two. The
   largest piece is the main one, and the rest are detached. In a tie, the westernmost is.
@@ -52,6 +69,8 @@
   depends on the order of the features.
 - A district may be in several groups or in none. A groups file is refused if it has no rows, a
   blank group or a district that isn't on the map.
+- In group names, capitals are paired with small letters one for one, as Unicode does by default. So
+  "Straße" and "STRASSE" are two groups, and so are the Turkish "İzmir" and "izmir".
 - Of several faults in a groups file's rows, the message gives the first that's met in reading down.
   Two names that look alike are met at the later one, and are given as written, the earlier first.
 - A group hangs together even if a member has an island, provided that shared borders link its

@@ -1,0 +1,36 @@
+type Near = Int where -6 <= it <= 6
+type Spot = (Near, Near)
+
+fn point(spot: Spot) -> Point { Point.of(spot.0, spot.1) }
+
+fn whole(length: Int) -> Distance { between(Point.of(0, 0), Point.of(length, 0)) }
+
+test "a distance is within itself, and not within a hair less" {
+  unit = each(1, 1 << 60)
+  slanted = between(Point.of(0, 0), Point.of(3 * unit, -4 * unit))
+  expect slanted.is_within(whole(5 * unit)) and not slanted.is_within(whole(5 * unit - 1))
+  expect slanted.rounded_down().to_int() == 5 * unit
+}
+
+test "a point is measured to an edge only if it's between the ends" {
+  (from, to) = (Point.of(0, 0), Point.of(8, 6))
+  expect to_inside_of(from, to, Point.of(1, 7))?.compare(whole(5)) == 0
+  expect to_inside_of(from, to, Point.of(4, 3))?.compare(whole(0)) == 0
+  expect to_inside_of(from, to, point(each((0, 0), (-3, 4), (-1, 0)))) is none
+  expect to_inside_of(from, to, Point.of(11, 2)) is none
+  expect to_inside_of(from, from, to) is none
+}
+
+test "an edge is as far from a point either way round, and nearer than its ends" (
+  from: Spot,
+  to: Spot,
+  spot: Spot,
+) {
+  (a, b, c) = (point(from), point(to), point(spot))
+  expect to_inside_of(a, b, c) == to_inside_of(b, a, c)
+  distance = to_inside_of(a, b, c) else return
+  expect distance.compare(between(a, c)) < 0 and distance.compare(between(b, c)) < 0
+
+  // The height times the base is twice the triangle's area.
+  expect distance.times(between(a, b)).rounded_down() == geometry.doubled_area(a, b, c).abs()
+}

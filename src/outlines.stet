@@ -1,5 +1,6 @@
 // The districts' outlines as they were drawn, with every corner at a whole-number point.
 import big { Integer }
+import ./distances { Distance }
 import ./geometry { Place, Point }
 
 // A district is known by its position in `Outlines.names`, and a corner by its position in
@@ -56,7 +57,7 @@ pub fn Outlines.turns(self) -> List<Bool> {
 
 // Keeps dropping a corner that's in line with the two beside it, which wears a spike down from its
 // tip.
-fn Outlines.straightened(self, ring: Ring) -> Deque<Corner> {
+pub fn Outlines.straightened(self, ring: Ring) -> Deque<Corner> {
   var kept = Deque<Corner>()
   for corner in ring.corners {
     while kept.size >= 2 and @are_in_line(kept[kept.size - 2], kept[kept.size - 1], corner) {
@@ -111,6 +112,15 @@ pub data Number { digits: Integer, exponent: Int }
 
 fn Number.scaled(self, scale: Scale) -> Integer {
   @digits.mul(power_of_ten(@exponent + scale.places))
+}
+
+// Converts a length in the input's unit, which may have more places than any coordinate.
+pub fn Number.distance(self, scale: Scale) -> Distance {
+  shift = @exponent + scale.places
+  Distance {
+    squared: @digits.mul(@digits).mul(power_of_ten(2 * max(shift, 0))),
+    divisor: power_of_ten(2 * max(-shift, 0)),
+  }
 }
 
 // Collects outlines. Until `finish`, districts and corners are numbered in the order they came.

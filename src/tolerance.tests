@@ -1,0 +1,61 @@
+import big { Integer }
+import ./geojson
+import ./outlines { Number }
+import ./samples { box, map_json }
+import ./scribbles
+import ./smudges { random_smudge }
+
+fn adjusted(shapes: [Text], halves: Int) -> Adjusted {
+  map = geojson.read(map_json(shapes), "name")
+  adjust(map, Number { digits: Integer.from_int(5 * halves), exponent: -1 }.distance(map.scale))
+}
+
+// Lists a ring's corners from its earliest, as in "0,0 1,0 0,1".
+fn drawn(shapes: [Text], halves: Int, ring: Size) -> Text {
+  map = adjusted(shapes, halves).map
+  var corners = copy map.rings[ring].corners[1..]
+  from_earliest = corners.split_off(corners.find_min_by(corner => corner) else 0) + corners
+  from_earliest.map(corner => "{map.points[corner].x},{map.points[corner].y}").join(" ")
+}
+
+test "a corner moves to the nearest that stayed, or the earliest in a tie" {
+  (corner, home) = each(("1,2", "0,0"), ("1,3", "0,4"), ("3,0", "0,0"), ("3,1", "3,1"))
+  shapes: List<Text> = ["A: 0,0 -50,0 -50,-50", "B: 0,4 -50,50 -50,20", "C: {corner} 50,0 50,20"]
+  expect drawn(shapes, 6, 2) == "{home} 50,0 50,20"
+}
+
+test "a corner that moved draws no other after it" {
+  shapes: List<Text> = ["A: 0,0 -50,0 -50,-50", "B: 2,0 2,50 -20,50", "C: 4,0 50,-20 50,0"]
+  expect drawn(shapes, 4, 2) == "4,0 50,-20 50,0"
+}
+
+test "an edge takes corners from its earlier end, whichever way its ring runs" {
+  others: List<Text> = ["B: 20,1 20,50 10,50", "C: 20,-1 20,-9 10,-9", "D: 30,1 40,50 30,50"]
+  expect drawn(["A: 0,0 50,0 25,-90"] + others, 2, 0) == "0,0 20,-1 20,1 30,1 50,0 25,-90"
+  expect drawn(["A: 0,0 25,-90 50,0"] + others, 2, 0) == "0,0 25,-90 50,0 30,1 20,1 20,-1"
+}
+
+test "a spike's tip and a point along an edge aren't corners" {
+  other = each("B: 5,9 5,1 5,9 9,9 9,20 5,20", "B: -9,1 5,1 20,1 5,9")
+  expect drawn(["A: {box(0, -9, 10, 0)}", other], 2, 0) == box(0, -9, 10, 0)
+}
+
+test "the rings and the shifts are the slow model's" (seed: u64) {
+  smudge = random_smudge(seed)
+  expected = smudge.adjusted()
+  Adjusted { map, shifts } = adjusted(scribbles.written(smudge.shapes), smudge.halves)
+  spots = map.points.filter_map(point => (try point.x.to_int(), try point.y.to_int()))
+  for i, ring in expected.shapes.flat_map(shape => shape.rings) {
+    var found = map.rings[i].corners.map(corner => spots[corner])
+    expect found.first() == found.last()
+    _ = found.pop()
+    expect found == ring or (any start in 0..found.size { found[start..] + found[..start] == ring })
+  }
+
+  expect shifts.count(shift => shift is not none) == expected.figures.size
+  for (name, (dividend, divisor), spot) in expected.figures {
+    shift = shifts[map.names.find(name) else panic("it's on the map")] else panic("{name} moved")
+    distance = Distance { squared: Integer.from_int(dividend), divisor: Integer.from_int(divisor) }
+    expect spots[shift.to] == spot and shift.distance.compare(distance) == 0
+  }
+}

@@ -42,7 +42,7 @@ fn add_ring(edit found: ByLine, ring: Ring, map: Outlines) {
         + ring_side(map, ring, ring.corners.size, line, place, district)
   }
 
-  is_land_on_left = is_counterclockwise(ring, map) != ring.is_hole
+  is_land_on_left = (doubled_area(ring, map).sign() > 0) != ring.is_hole
   for i in 1..ring.corners.size {
     invariant every line, marks in found { are_sound(marks, line, map) }
 
@@ -85,8 +85,9 @@ fn add_edge(edit found: ByLine, start: Corner, end: Corner, owner: District, map
   marks.push(Mark { at: end, district: owner, step: -1 })
 }
 
-fn is_counterclockwise(ring: Ring, map: Outlines) -> Bool {
-  claim result == (meaning.doubled_area(map, ring, ring.corners.size) > 0)
+// It's negative if the ring runs clockwise.
+pub fn doubled_area(ring: Ring, map: Outlines) -> Integer {
+  claim result.value() == meaning.doubled_area(map, ring, ring.corners.size)
 
   var area = Integer.from_int(0)
   for i in 1..ring.corners.size {
@@ -96,7 +97,7 @@ fn is_counterclockwise(ring: Ring, map: Outlines) -> Bool {
     area = area.add(geometry.doubled_area_under(start, end))
   }
 
-  not area.negative and not area.is_zero()
+  area
 }
 
 // What one line's marks say about a district, just after the corner `place`: 1 if it's on the left,

@@ -30,6 +30,18 @@ pub fn Outlines.parts(self) -> List<[Ring]> {
   parts
 }
 
+// Returns each outer ring with its holes.
+pub fn Outlines.polygons(self) -> List<[Ring]> {
+  var polygons = List<[Ring]>(), start = 0
+  for end in 1..=@rings.size {
+    if @rings.get(end)?.is_hole == true { continue }
+    polygons.push(@rings[start..end])
+    start = end
+  }
+
+  polygons
+}
+
 // Returns a map of just one part, without the names. A hole by itself becomes land.
 pub fn Outlines.only(self, part: [Ring]) -> Outlines {
   var used = part.flat_map(ring => ring.corners)

@@ -110,7 +110,7 @@ fn owners(shapes: [Shape], at: Sample) -> List<Text>? {
 // Cuts the map into strips in which no edges cross, and looks just above each edge in each strip.
 pub fn has_overlap(shapes: [Shape]) -> Bool {
   slanted = all_edges(shapes).filter(((a, b)) => a.0 != b.0)
-  var cuts = List.filled_by(grid, x => F64(x))
+  var cuts = all_edges(shapes).map(((a, _)) => F64(a.0))
   for (a, b) in slanted {
     for (c, d) in slanted {
       (at_a, at_b) = (turn(c, d, sample(a)), turn(c, d, sample(b)))

@@ -56,6 +56,14 @@ pub fn corners_of(ring: [Spot]) -> List<Spot> {
   copy ring
 }
 
+pub fn doubled_area(shape: Shape) -> Int {
+  areas = shape.rings.map(ring => {
+    List.filled_by(ring.size, i => turn((0, 0), ring[i], ring[(i + 1) % ring.size])).sum().abs()
+  })
+
+  areas[0] - areas[1..].sum()
+}
+
 // `figures` has each district that moved, in order, with how far and where.
 pub data Expected { shapes: List<Shape>, figures: List<(Text, Square, Spot)> }
 

@@ -3,6 +3,7 @@
 import parallel
 import ./distances { Distance }
 import ./geometry { Point }
+import ./erasure { Erased }
 import ./nearby { Index }
 import ./outlines { Corner, Outlines, Ring }
 
@@ -13,7 +14,7 @@ pub data Shift { to: Corner, distance: Distance }
 // `shifts` has each district's greatest, or none if nothing moved.
 pub data Adjusted { map: Outlines, shifts: List<Shift?> }
 
-pub fn adjust(map: Outlines, tolerance: Distance) -> Adjusted {
+pub fn adjust(map: Outlines, tolerance: Distance) -> Adjusted fails Erased {
   turns = parallel.map(map.rings, ring => map.straightened(ring).map(corner => corner))
   var corners = turns.flat_map(ring => ring)
   corners.sort()
@@ -31,7 +32,9 @@ pub fn adjust(map: Outlines, tolerance: Distance) -> Adjusted {
     if redrawn[i].1 is some(shift) { keep_greater(edit shifts[ring.district], shift) }
   }
 
-  Adjusted { map: Outlines { ..map, rings }, shifts }
+  adjusted = Outlines { ..map, rings }
+  erasure.check(map, adjusted)
+  Adjusted { map: adjusted, shifts }
 }
 
 // Returns where each corner goes, which is its own place if it stays. Only those that stay look

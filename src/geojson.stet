@@ -6,7 +6,7 @@ import ./outlines { Builder, Corner, District, Number, Outlines, Ring }
 
 // The most digits on each side of the decimal point. Without a limit, a number as short as
 // 1e999999999 would fill the memory. With this one, every length and area fits in a float.
-const max_digits = 100
+pub const max_digits = 100
 
 // A feature's district is its property `name_property`. Features may share a district.
 pub fn read(source: [u8], name_property: Str) -> Outlines fails json.Error {
@@ -54,6 +54,18 @@ fn read_polygon(polygon: json.Node, district: District, edit builder: Builder) {
 // A position may have more than two numbers, such as a height.
 fn read_corner(position: json.Node, edit builder: Builder) -> Corner {
   builder.corner(read_number(position.item(0)), read_number(position.item(1)))
+}
+
+// Reads text that's written just as a coordinate would be.
+pub fn parse_number(text: Str) -> Number? {
+  {
+    document = json.parse(text)
+    if document.root().value() is :number(written) and written == text {
+      return read_number(document.root())
+    }
+  } catch json.Error(_) {}
+
+  none
 }
 
 fn read_number(node: json.Node) -> Number {

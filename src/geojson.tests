@@ -56,3 +56,8 @@ test "a refusal says where the mistake is" {
   expect refusal(good.replace("[1,0]", "[1e99999999999999999999,0]")) == "{ring}[1][0]: {too_long}"
   expect refusal(good.replace("[1,0]", "[9e99,1e-100]")) == "accepted"
 }
+
+test "a number by itself is read as a coordinate is" {
+  expect parse_number("-2.50e3") == Number { digits: Integer.from_int(-25), exponent: 2 }
+  expect parse_number(each("", " 1", "1\n", "\u{feff}1", `"1"`, "1 2", "1e-101")) is none
+}

@@ -6,13 +6,16 @@ import system
 import ./atlas { Atlas }
 import ./geojson
 import ./groups { Verdict }
+import ./outlines { Number, Outlines }
 import ./picture
 import ./report
+import ./tolerance { Shift }
 
 // Finds which districts of a GeoJSON map share a border, and colors them so that those differ.
 data Options {
   outlines: cli.FileOrDash,  // a FeatureCollection of polygons, or - for standard input
   name: Text = "name",  // the property that names each district
+  tolerance: Text?,  // first make corners and edges meet if they're within this distance
   groups: cli.File?,  // check the groups in this CSV file, whose columns are group and district
   table: cli.File?,  // save the neighbor table here, as CSV
   map: cli.File?,  // save the colored map here, as SVG
@@ -21,6 +24,7 @@ data Options {
 Options is cli.Cli {
   outlines as "OUTLINES",
   name as "--name PROPERTY",
+  tolerance as "--tolerance D",
   groups as "--groups FILE",
   table as "--table FILE",
   map as "--map FILE"
@@ -37,11 +41,36 @@ fn read_source(outlines: cli.FileOrDash) -> (List<u8>, io.Stat?) {
   (io.reader_or_stdin(outlines.path()).read_all(), none)
 }
 
-fn read_atlas(options: Options) -> (Atlas, io.Stat?) {
+fn read_tolerance(text: Str) -> Number {
+  if geojson.parse_number(text) is some(number) and number.digits.sign() > 0 { return number }
+  fail Failure.bad_input(
+    "--tolerance must be a number above zero, such as 0.002 or 2e-6, "
+      + "with at most {geojson.max_digits} digits on each side of the decimal point"
+  )
+}
+
+// Returns each district's greatest shift.
+fn adjust(edit map: Outlines, limit: Number) -> List<Shift?> {
+  adjusted = tolerance.adjust(map, limit.distance(map.scale)) catch erased {
+    (name, place) = (map.names[erased.district], map.scale.position(map.points[erased.at].place()))
+    fail Failure.bad_input("--tolerance would erase a piece of {name} at {place}")
+  }
+
+  map = take adjusted.map
+  adjusted.shifts
+}
+
+// There are shifts only if there's a tolerance.
+fn read_atlas(options: Options) -> (Atlas, List<Shift?>?, io.Stat?) {
+  limit = options.tolerance.map(text => read_tolerance(text))
   (source, redirected) = read_source(options.outlines) catch e { fail Failure.bad_input("{e}") }
-  map = geojson.read(source, options.name) catch e { fail Failure.bad_input(e.public_message()) }
+  var map = geojson.read(source, options.name) catch e {
+    fail Failure.bad_input(e.public_message())
+  }
+
+  shifts = limit.map(number => adjust(edit map, number))
   found = atlas.of(map) catch e { fail Failure.bad_input(e.reason) }
-  (found, redirected)
+  (found, shifts, redirected)
 }
 
 fn check_groups(file: cli.File?, found: Atlas) -> List<Verdict> {
@@ -117,11 +146,11 @@ fn run(options: Options) -> u8 {
   claim if fails Failure.bad_input(_) { io.save_or_print never called }
   claim never uses files except [files.read, io.save_or_print]
 
-  (found, redirected) = read_atlas(options)
+  (found, shifts, redirected) = read_atlas(options)
   verdicts = check_groups(options.groups, found)
   check_outputs(options, redirected)
   save_outputs(options, found)
-  io.with_stdout(add => add(report.text(found, verdicts))) catch e {
+  io.with_stdout(add => add(report.text(found, verdicts, shifts))) catch e {
     fail Failure.write_failed("{e}")
   }
 

@@ -103,6 +103,13 @@ pub data Scale { places: Size }
 // Converts back to the input's unit. This rounds once, so the result doesn't depend on `places`.
 pub fn Scale.length(self, scaled: Integer) -> F64 { to_float(scaled, power_of_ten(@places)) }
 
+// Takes the root before it rounds, since the square may be too small for a float. The root gets far
+// more bits than a float keeps.
+pub fn Scale.distance(self, scaled: Distance) -> F64 {
+  root = scaled.squared.mul(scaled.divisor).shl(256).magnitude.sqrt()
+  to_float(root.to_integer(), scaled.divisor.mul(power_of_ten(@places)).shl(128))
+}
+
 pub fn Scale.area(self, doubled: Integer) -> F64 {
   to_float(doubled, power_of_ten(2 * @places).mul_int(2))
 }

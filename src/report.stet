@@ -5,8 +5,10 @@ import unicode
 import ./atlas { Atlas }
 import ./groups { Verdict }
 import ./layout { RegionId }
+import ./tolerance { Shift }
 
-pub fn text(found: Atlas, verdicts: [Verdict]) -> Text {
+// `shifts` is none if no tolerance was given.
+pub fn text(found: Atlas, verdicts: [Verdict], shifts: List<Shift?>? = none) -> Text {
   var sections: List<Text> = [
     summary(found),
     section("Neighbors, with the length of each shared border", neighbor_rows(found)),
@@ -15,6 +17,10 @@ pub fn text(found: Atlas, verdicts: [Verdict]) -> Text {
     section("Districts with detached pieces", piece_rows(found)),
     section("Gaps that no district covers", gap_rows(found)),
   ]
+  if shifts is some(greatest) {
+    sections.push(section("Adjusted within the tolerance", shift_rows(found, greatest)))
+  }
+
   if not verdicts.is_empty() {
     sections.push(section("Groups", group_rows(found, verdicts)))
   }
@@ -122,6 +128,18 @@ fn gap_rows(found: Atlas) -> List<List<Text>> {
     districts = Set.of(beside.filter_map(other => regions[other].district)).keys().sorted()
     names = districts.map(district => copy found.map.names[district])
     rows.push(area_and_place(found, id) + ["beside {names.join(", ")}"])
+  }
+
+  rows
+}
+
+fn shift_rows(found: Atlas, shifts: [Shift?]) -> List<List<Text>> {
+  map = found.map
+  var rows = List<List<Text>>()
+  for district, name in map.names {
+    shift = shifts[district] else continue
+    place = map.scale.position(map.points[shift.to].place())
+    rows.push([name, "by up to {amount(map.scale.distance(shift.distance))}", "at {place}"])
   }
 
   rows

@@ -46,9 +46,9 @@ pub fn side_of(from: Point, to: Point, point: Point) -> Side {
 }
 
 // Most maps' coordinates are this small, and arithmetic on those needn't allocate.
-type Small = Int where -(1 << 62) < it < 1 << 62
+pub type Small = Int where -(1 << 62) < it < 1 << 62
 
-fn small(number: Integer) -> Small? { Small.of(try number.to_int()) }
+pub fn small(number: Integer) -> Small? { Small.of(try number.to_int()) }
 
 fn small_doubled_area(a: Point, b: Point, c: Point) -> i128? {
   claim if result is some(area) { area == shoelace(a, b, c) }

@@ -1,7 +1,7 @@
 // Finds the corners that are near a point or an edge, without looking at all the others.
 import big { Integer }
 import ./distances { Distance }
-import ./geometry { Point }
+import ./geometry { Point, small }
 import ./outlines { Corner }
 
 // A k-d tree. The middle node of each range splits the others, by x and by y in turn, and has the
@@ -84,8 +84,7 @@ fn Zone.around(from: Point, to: Point, reach: Distance) -> Zone {
 }
 
 fn widened(a: Integer, b: Integer, margin: Integer) -> (Integer, Integer) {
-  (least, most) = in_order(a, b)
-  (least.sub(margin), most.add(margin))
+  if a.compare(b) <= 0 { (a.sub(margin), b.add(margin)) } else { (b.sub(margin), a.add(margin)) }
 }
 
 fn Zone.meets(self, box: Box, points: [Point]) -> Bool {
@@ -94,12 +93,22 @@ fn Zone.meets(self, box: Box, points: [Point]) -> Bool {
   if east.compare(@west) < 0 or west.compare(@east) > 0 { return false }
   if north.compare(@south) < 0 or south.compare(@north) > 0 { return false }
 
-  Band { dx, dy, low, high } = @band else return true
-  (least_y, most_y) = in_order(dx.mul(south), dx.mul(north))
-  (least_x, most_x) = in_order(dy.mul(west), dy.mul(east))
-  most_y.sub(least_x).compare(low) >= 0 and least_y.sub(most_x).compare(high) <= 0
+  band = @band else return true
+
+  // The box's corners that are farthest to each side of the edge.
+  (left_x, right_x) = if band.dy.negative { (box.east, box.west) } else { (box.west, box.east) }
+  (left_y, right_y) = if band.dx.negative { (box.south, box.north) } else { (box.north, box.south) }
+  band.compare_at(points[left_x].x, points[left_y].y, band.low) >= 0
+    and band.compare_at(points[right_x].x, points[right_y].y, band.high) <= 0
 }
 
-fn in_order(take a: Integer, take b: Integer) -> (Integer, Integer) {
-  if a.compare(b) <= 0 { (a, b) } else { (b, a) }
+// Returns -1, 0 or 1, as dx * y - dy * x is less than the bound, equal to it or greater.
+fn Band.compare_at(self, x: Integer, y: Integer, bound: Integer) -> Int {
+  @small_compare_at(x, y, bound) else @dx.mul(y).sub(@dy.mul(x)).compare(bound)
+}
+
+fn Band.small_compare_at(self, x: Integer, y: Integer, bound: Integer) -> Int? {
+  value = i128(try small(@dx)) * i128(try small(y)) - i128(try small(@dy)) * i128(try small(x))
+  limit = try bound.to_i128()
+  if value < limit { -1 } else if value > limit { 1 } else { 0 }
 }

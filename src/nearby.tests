@@ -15,7 +15,11 @@ fn some_corners(count: Size, edit rng: Rng) -> List<Corner> {
 
 test "every corner that's within reach of an edge is found, once" (seed: u64) {
   var rng = random.new(seed)
-  points = grid(12)
+
+  // The larger offsets straddle the size at which the arithmetic changes, or are far past it.
+  offset =
+    [Integer.from_int(0), Integer.from_int(1 << 62), Integer.from_int(-10).pow(99)][rng.below(3)]
+  points = grid(12).map(point => Point { x: point.x.add(offset), y: point.y.sub(offset) })
   corners = some_corners(points.size, edit rng)
   index = Index.of(corners, points)
   for _ in 0..10 {

@@ -1,10 +1,12 @@
 // These tests run the real main on a simulated machine.
 import file_details
+import printf
 import random
 import server/scenarios { CommandResult, run_command }
-import ./mosaic { Mosaic, Shape, random_mosaic }
+import ./mosaic { Mosaic, Shape, Spot, random_mosaic }
 import ./samples { box, map_json }
 import ./scribbles
+import ./smudges { random_smudge }
 
 // Runs a test's commands on a machine that has these shapes in the file `in`.
 fn with_map(shapes: [Text], scene: fn()) {
@@ -592,6 +594,93 @@ test "a shift whose square is too small for a float is still shown" with scenari
   with_map(["A: 0,0 1e99,1e-100 0,1", "B: 1,0 1,-1 2,-1"], () => {
     expect run_command("in --tolerance 1e-100").stdout
       .ends_with("  A  by up to 1e-199  at (1, 0)\n")
+  })
+}
+
+// Saves the table and the picture under `name`, and returns them with the result.
+fn run_saving(name: Str, options: Str, shapes: [Text]) -> (CommandResult, Text?, Text?) {
+  result = run_command("- --table {name}.csv --map {name}.svg{options}", input: map_json(shapes))
+  (result, scenarios.read_file("{name}.csv"), scenarios.read_file("{name}.svg"))
+}
+
+test "a tolerance gives the answer for the slow model's outlines, and its figures" (seed: u64)
+    with scenarios {
+  smudge = random_smudge(seed)
+  var expected = smudge.adjusted()
+  for edit shape in expected.shapes {
+    for edit ring in shape.rings {
+      while ring.size < 3 { ring.push(ring.last() else (0, 0)) }
+    }
+  }
+
+  rows = expected.figures.map(((name, (dividend, divisor), spot)) => {
+    "{name} by up to {printf.format_double((F64(dividend) / F64(divisor)).sqrt(), 'g', 6)} at {spot}"
+  })
+
+  with_map([], () => {
+    var found =
+      run_saving("a", " --tolerance {smudge.tolerance()}", scribbles.written(smudge.shapes))
+    if found.0.stderr.contains("would erase") {
+      expect found.0.exit_code == 2 and found.1 is none and found.2 is none
+      return
+    }
+
+    if found.0.exit_code == 0 {
+      report = copy found.0.stdout
+      (usual, some(section)) =
+        report.cut_text("\nAdjusted within the tolerance:") else panic("the report has the section")
+      expect section.lines()[1..].map(line => line.words().list().join(" ")) == rows
+      found.0.stdout = usual
+    }
+
+    expect found == run_saving("b", "", scribbles.written(expected.shapes))
+  })
+}
+
+test "with a tolerance, extra corners, spikes and the order still change nothing" (seed: u64)
+    with scenarios {
+  smudge = random_smudge(seed)
+  var rng = random.new(seed), shapes = copy smudge.shapes
+  rng.shuffle(edit shapes)
+  for edit shape in shapes {
+    for edit ring in shape.rings {
+      if rng.below(2) == 0 { ring = scribbles.with_spike(ring, edit rng) }
+    }
+  }
+
+  option = " --tolerance {smudge.tolerance()}"
+  with_map([], () => {
+    expect run_saving("a", option, scribbles.written(smudge.shapes))
+      == run_saving("b", option, scribbles.written(shapes, parts: [1, 2, 20][rng.below(3)]))
+  })
+}
+
+// Turns a spot about the origin, and rounds it to six places.
+fn rounded(spot: Spot, angle: F64) -> Text {
+  (x, y) = (F64(spot.0), F64(spot.1))
+  [x * angle.cos() - y * angle.sin(), x * angle.sin() + y * angle.cos()]
+    .map(coordinate => coordinate.to_fixed(6))
+    .join(",")
+}
+
+// Returns the pairs in a saved table, without their lengths.
+fn pairs_in(table: Text?) -> List<Text> {
+  rows = table else panic("the table was saved")
+  rows.lines().map(row => copy row.cut_last(',').0)
+}
+
+test "two units of the last place give a rounded mosaic its neighbors back" (seed: u64, turn: u16)
+    with scenarios {
+  model = random_mosaic(seed)
+  shapes = model.shapes.map(shape => {
+    rings = shape.rings.map(ring => ring.map(spot => rounded(spot, F64(turn) / 100.0)).join(" "))
+    "{shape.name}: {rings.join(" / ")}"
+  })
+
+  with_map([], () => {
+    (result, table, _) = run_saving("rounded", " --tolerance 2e-6", shapes)
+    expect result.exit_code == 0
+    expect pairs_in(table) == pairs_in(run_saving("exact", "", model.drawn(1)).1)
   })
 }
 

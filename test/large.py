@@ -1,11 +1,13 @@
 #!/usr/bin/env python3
 """Runs the built program on a slanted wall of 100,000 bricks, whose corners don't match.
 
-The neighbors are known from how the wall was laid. Its coordinates have more digits than a float.
+The neighbors are known from how the wall was laid. Its coordinates have more digits than a float,
+and it's run again with them rounded to six places.
 """
 import csv
 import os
 import random
+import re
 import subprocess
 from xml.etree import ElementTree
 
@@ -58,6 +60,21 @@ paths = ElementTree.parse("map.svg").iter("{http://www.w3.org/2000/svg}path")
 fills = {path[0].text: path.get("fill") for path in paths}
 assert all(fills[a] != fills[b] for a, b in expected)
 assert len(set(fills.values())) == 4
+
+# Rounded, the wall overlaps itself, and a tolerance gives it the same neighbors again.
+with open("wall.geojson") as exact, open("rounded.geojson", "w") as file:
+    file.write(re.sub(r"\d+e-20", lambda number: f"{float(number[0]) * 1.2345:.6f}", exact.read()))
+
+rounded = [os.environ["PROGRAM"], "rounded.geojson", "--table", "rounded.csv"]
+refused = subprocess.run(rounded, text=True, capture_output=True)
+assert refused.returncode == 2 and "overlap" in refused.stderr, refused.stderr
+
+report = subprocess.check_output([*rounded, "--tolerance", "2e-6"], text=True)
+assert "Gaps that no district covers: none\n\nAdjusted within the tolerance:\n" in report
+figures = [float(figure) for figure in re.findall(r"by up to (\S+)", report)]
+assert len(figures) > len(features) // 2 and all(0 < figure <= 2e-6 for figure in figures)
+with open("rounded.csv") as file:
+    assert [(row["district"], row["neighbor"]) for row in csv.DictReader(file)] == found
 
 # Two group names that look alike are found with 100,000 others between them.
 with open("groups.csv", "w") as file:

@@ -1,6 +1,8 @@
 // Notices a polygon whose land doesn't survive an adjustment.
 import big { Integer }
 import ./edges
+import ./lines { Line }
+import ./meaning
 import ./outlines { Corner, District, Outlines, Ring }
 import ./stretches
 
@@ -14,7 +16,7 @@ pub fn check(before: Outlines, after: Outlines) fails Erased {
   var erased = List<Erased>()
   for i, polygon in before.polygons() {
     if not is_erased(polygon, before, adjusted[i], after) { continue }
-    corners = polygon.flat_map(ring => before.straightened(ring).map(corner => corner))
+    corners = polygon.flat_map(ring => before.straightened(ring))
     at = corners.min() else panic("a polygon with land has a corner")
     erased.push(Erased { district: polygon[0].district, at })
   }
@@ -45,6 +47,10 @@ fn doubled_area(polygon: [Ring], map: Outlines) -> Integer {
 
 // Whether every edge is canceled by another, so that the outlines enclose nothing.
 fn is_blank(map: Outlines) -> Bool {
+  claim result == every line: Line, place: Corner, district: District {
+    meaning.side(map, line, place, district) == 0
+  }
+
   found = stretches.find(map) catch stretches.Overlap(_) { return false }
   found.is_empty()
 }

@@ -69,7 +69,7 @@ pub fn Outlines.turns(self) -> List<Bool> {
 
 // Keeps dropping a corner that's in line with the two beside it, which wears a spike down from its
 // tip.
-pub fn Outlines.straightened(self, ring: Ring) -> Deque<Corner> {
+pub fn Outlines.straightened(self, ring: Ring) -> List<Corner> {
   var kept = Deque<Corner>()
   for corner in ring.corners {
     while kept.size >= 2 and @are_in_line(kept[kept.size - 2], kept[kept.size - 1], corner) {
@@ -86,11 +86,11 @@ pub fn Outlines.straightened(self, ring: Ring) -> Deque<Corner> {
     } else if @are_in_line(kept[kept.size - 1], kept[0], kept[1]) {
       kept.pop_front()
     } else {
-      return kept
+      return kept.map(corner => corner)
     }
   }
 
-  Deque()  // It was all spikes.
+  []  // It was all spikes.
 }
 
 fn Outlines.are_in_line(self, a: Corner, b: Corner, c: Corner) -> Bool {

@@ -39,6 +39,9 @@ None.
 - A run is refused if the adjustment leaves a polygon with no land where it had some, and that comes
   before any refusal for an overlap. The message gives the first such district, and then the
   earliest corner that such a polygon had. An empty hole may close up.
+- A polygon has lost its land if its rings no longer enclose anything, or if its holes have grown
+  larger than its outer ring. One that ends up twisted, or still has a stray hole, may be refused as
+  an overlap instead.
 - A district's figure under "Adjusted within the tolerance" is the farthest that one of its corners
   moved, or that one of its edges was from a corner that it bent through. The place is the corner
   that was moved to or bent through, and the earliest in a tie. A figure of zero isn't listed.

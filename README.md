@@ -47,6 +47,7 @@ That prints:
 |-|-|
 | `OUTLINES` | A GeoJSON FeatureCollection of Polygons and MultiPolygons, or `-` for standard input |
 | `--name PROPERTY` | The property that names each district, `name` by default. Features with the same name are one district |
+| `--tolerance D` | First makes corners and edges meet if they're within the distance D, for [a rounded map](#rounded-maps) |
 | `--groups FILE` | Checks the groups in a CSV file with the columns `group` and `district` |
 | `--table FILE` | Saves the neighbor table as CSV: `district,neighbor,shared_length`, with each pair both ways round |
 | `--map FILE` | Saves the colored map as SVG |
@@ -66,10 +67,10 @@ so are "1" and "01". So are names that differ in a zero-width character or in ho
 typed, or where a capital depends on the language, as with SS for ß or the Turkish İ for i. A name
 that's written the same way in every row is shown as it's written. Districts' names match exactly.
 
-Coordinates are used exactly as they're written, with no tolerance. A map whose outlines overlap is
-refused, with the place of one overlap. If two districts that you expected to be neighbors aren't, a
-corner may have been rounded off a slanted edge. The report lists the sliver between them as a gap,
-but not if it opens onto the outside of the map, and one that opens onto a lake is part of that.
+Without `--tolerance`, coordinates are used exactly as they're written. A map whose outlines overlap
+is refused, with the place of one overlap. If two districts that you expected to be neighbors aren't,
+a corner may have been rounded off a slanted edge. The report lists the sliver between them as a
+gap, but not if it opens onto the outside of the map, and one that opens onto a lake is part of it.
 
 The map is taken to be flat, so lengths and areas are in the file's own unit. Project longitudes and
 latitudes first if those or the picture's proportions matter.
@@ -78,11 +79,68 @@ A file of 110 MB with 111,000 districts took 10 seconds and 900 MB of memory, on
 kinds of map take time that grows with the square of their size: 100,000 strips stacked from south
 to north took up to 22 seconds, and 20,000 districts nested inside each other took 8.
 
+## Rounded maps
+
+An export rounds every corner, so one in the middle of a slanted edge falls a hair off it. That's
+why example/rounded.geojson, which has six decimal places, is refused for an overlap. Give it a
+tolerance, as a distance in the file's own unit:
+
+    tmp/main example/rounded.geojson --tolerance 0.000002
+
+That prints:
+
+    3 districts, 3 pairs of neighbors, 3 colors
+
+    Neighbors, with the length of each shared border:
+      Hillside  color 2  Market (2.10819), Quay (1.05409)
+      Market    color 1  Hillside (2.10819), Quay (0.666667)
+      Quay      color 3  Hillside (1.05409), Market (0.666667)
+
+    Touching only at corners: none
+
+    Surrounded by another district: none
+
+    Districts with detached pieces: none
+
+    Gaps that no district covers: none
+
+    Adjusted within the tolerance:
+      Hillside  by up to 3.16228e-07  at (2, 0.666667)
+
+**To choose D, start with two units of the last decimal place:** 0.000002, or 2e-6, for six places.
+That served for all of 60 rounded maps, of 12 to 300 precincts. D has to be above zero, and is
+written like a coordinate, so write 0.5 and not .5.
+
+The outlines are adjusted once, holes included, and everything else is worked out from the result.
+Only points where a ring turns count as corners, and "within" includes D itself.
+
+1. Corners merge. Going from west to east, and then from south to north, one that's within D of an
+   earlier corner that stayed moves to the nearest such.
+2. Edges bend. Each goes by way of the corners that stayed and are within D of it, apart from those
+   whose nearest point on it is an end.
+
+The report lists each district that moved, with the farthest that one of its corners moved or one
+of its edges bent, and the corner that it went to.
+
+Keep D well below the map's finest real detail. **Borders, necks and channels about as small as D
+may close up,** and so may an empty hole. Two neighbors may then touch only at a corner, a district
+may fall into two pieces, or two that faced each other across a channel may become neighbors.
+**Detail that fine may also get the map refused,** for an overlap that remains or arises, or because
+a whole polygon would lose its land:
+
+    borders: --tolerance would erase a piece of B at (6, 0)
+
+A rounded wall of 102,400 districts took 2 seconds. A tolerance about doubles a run's time, as for
+100,000 districts with 48 corners each, which took 20 seconds in place of 9. Very long slanted edges
+that lie close together cost more: 100,000 such strips, each millions of times as long as it's wide,
+took 30 seconds in place of 5.
+
 ## What's proved
 
 The proofs start from the outlines as they've been read, and end at what's been found about the
 map. src/meaning.stet says what "share a border" means there: on some part of some line, the edges
-of the two districts have their land on opposite sides.
+of the two districts have their land on opposite sides. With `--tolerance`, the outlines that are
+meant here are the adjusted ones.
 
 For every map that's answered:
 
@@ -96,6 +154,14 @@ For every map that's answered:
 - A piece or a whole district is recorded as surrounded exactly when one other district cuts it off
   from the outside, and the district that's named does. This starts from the regions that the sweep
   found.
+
+For every adjustment that isn't refused:
+
+- No outline moves farther than the figure that's recorded for its district, and no figure is above
+  the tolerance. Each new edge lies wholly within that figure of an old edge of its ring, and each
+  old corner is within it of a new one. For a district with no figure, that distance is zero. This
+  starts from the corners where each ring turns, and from D in the map's own scale. Finding those is
+  only tested, and so is that everything that should move does.
 
 On the way there:
 
@@ -131,6 +197,9 @@ The rest is tested, mostly against slow models on random maps, and on a wall of 
   do, and with the names of the districts at fault.
 - That extra corners along straight edges, spikes with no width and the order of the features leave
   the report, the picture or the refusal the same, byte for byte.
+- That a tolerance merges and bends just as described, gives each district's figure and place, and
+  leaves a result that extra corners, spikes and the order of the features don't change.
+- That a run is refused if a polygon's land would vanish, and which polygon is named.
 - That each region is one whole piece or gap, which piece is the main one, and all lengths, areas
   and corner contacts.
 - That the innermost of several surrounding districts is named.

@@ -2,8 +2,8 @@
 // the corners that are close to them. No new point is made, so the corners keep their numbers.
 import parallel
 import ./distances { Distance, are_within, is_beside }
-import ./geometry { Point }
 import ./erasure { Erased }
+import ./geometry { Point }
 import ./nearby { Index }
 import ./outlines { Corner, Outlines, Ring }
 

@@ -1,5 +1,5 @@
 #!/bin/sh
-# Runs the built program, $PROGRAM, on the README's example. It starts in an empty folder.
+# Runs the built program, $PROGRAM, on the README's examples. It starts in an empty folder.
 set -eu
 example=$(dirname "$0")/../example
 
@@ -10,6 +10,9 @@ code=0
 diff "$example/report.txt" report.txt
 grep -qx 'Midtown,Harbor,1' neighbors.csv
 [ "$(grep -c '^<path' county.svg)" = 8 ]
+
+"$PROGRAM" "$example/rounded.geojson" --tolerance 0.000002 > rounded.txt
+diff "$example/rounded.txt" rounded.txt
 
 cat "$example/county.geojson" | "$PROGRAM" - > piped.txt
 [ "$(head -n 1 piped.txt)" = "$(head -n 1 report.txt)" ]

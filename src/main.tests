@@ -163,6 +163,14 @@ test "other group names are judged, and shown as they're written" with scenarios
   })
 }
 
+test "capitals are paired one for one, so Straße and STRASSE are two groups" with scenarios {
+  with_map(terrace(), () => {
+    scenarios.write_file("groups", "group,district\nStraße,A\nSTRASSE,C\n")
+    expect run_command("in --groups groups").stdout
+      .ends_with("Groups:\n  Straße   hangs together\n  STRASSE  hangs together\n")
+  })
+}
+
 test "districts whose names look alike are still different districts" with scenarios {
   shapes: List<Text> = [
     "North: {box(0, 0, 1, 1)}",

@@ -1,7 +1,11 @@
 # Notes
 
 ## Open questions about the spec
-None.
+- What should happen when `--colors` gives two neighbors the same color, as it may once a redrawing
+  has brought them together? The ticket says that each listed district gets its color, and doesn't
+  list this among the refusals, but rule 2 says that neighbors differ. No answer can keep both, so
+  the run is refused, and the message names the two. The other way would be to recolor one of them
+  and say so in the report, which would give up rule 12.
 
 ## Rules that must always hold
 1. Two districts are neighbors exactly when they share a border of positive length, wherever their
@@ -21,6 +25,10 @@ None.
     listed, and no polygon's land vanishes altogether.
 11. With `--tolerance`, all the rules here are about the adjusted outlines. Extra corners along
     straight edges and the order of the features still change no result, nor what's listed as moved.
+12. In every answer with `--colors`, each listed district has its listed color. A file that gives two
+    neighbors the same color gets no answer.
+13. Only the colors and their count differ from the answer without `--colors`, and the order of the
+    file's rows changes no answer.
 
 ## Other rules
 - Without `--tolerance`, coordinates are exact as written, so a corner that nearly lies on an edge
@@ -67,9 +75,9 @@ None.
   two districts only where they share land.
 - A coordinate may have 100 digits on each side of the decimal point, since 1e999999999 would fill
   the memory. The JSON reader takes files of up to 1 GiB.
-- A district's name is text or a number that isn't blank, and matches exactly, both on the map and
-  in the groups file. Districts are listed by name, with "Ward 2" before "Ward 10", and no result
-  depends on the order of the features.
+- A district's name is text or a number that isn't blank, and matches exactly, on the map and in the
+  groups and colors files. Districts are listed by name, with "Ward 2" before "Ward 10", and no
+  result depends on the order of the features.
 - A district may be in several groups or in none. A groups file is refused if it has no rows, a
   blank group or a district that isn't on the map.
 - In group names, capitals are paired with small letters one for one, as Unicode does by default. So
@@ -78,6 +86,15 @@ None.
   Two names that look alike are met at the later one, and are given as written, the earlier first.
 - A group hangs together even if a member has an island, provided that shared borders link its
   districts. The report adds how many pieces the group's land is in.
+- Of several faults in a colors file's rows, the message gives the first in reading down. A district
+  that's listed twice is met at its second row, even with the same color. Spaces around a color
+  make it faulty. A file that isn't sound CSV is refused for that first, by its line.
+- Neighbors with the same listed color are only looked for once every row is sound. Of several such
+  pairs, the message gives the first by name, whatever the order of the rows.
+- A district that isn't listed gets a number from outside the colors file only if its neighbors have
+  all of the file's numbers, and all the lower ones that were brought in. That may be above 99.
+- A fault in the map is reported before one in the groups file, and that before one in the colors
+  file.
 - Lengths and areas are shown to six digits, or to the whole unit if they're larger than that.
   They and the places are rounded as floats, so any digits past about the 15th aren't exact.
 - In the CSV table, a name that a spreadsheet would run as a formula gets a ' before it.

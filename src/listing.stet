@@ -1,0 +1,41 @@
+// Reads the file that lists districts with the colors that they're to keep.
+import csv
+import ./coloring { Color }
+
+// The color is text, since the CSV reader would also take " 7", "07" and "7.0" for a number.
+data Row { district: Text, color: Text }
+Row is csv.Csv
+
+pub data BadColors { reason: Text }
+
+const highest_number = 99
+
+// Takes CSV with the columns `district` and `color`. Returns each district's color, if it's listed.
+pub fn read(source: Str, names: [Text]) -> List<Color?> fails BadColors {
+  rows = csv.decode<Row>(source, ',') catch e { fail BadColors { reason: "{e}" } }
+  if rows.is_empty() { fail BadColors { reason: "there are no rows" } }
+
+  known = Set.of(names)
+  var by_name = Map<Text, Color>()
+  for row in rows {
+    if not known.has(row.district) {
+      fail BadColors { reason: "the map has no district named \"{row.district}\"" }
+    }
+
+    if by_name.has(row.district) { fail BadColors { reason: "{row.district} is listed twice" } }
+
+    by_name[row.district] = parse_color(row.color) else fail BadColors {
+      reason: "the color of {row.district} is \"{row.color}\", but must be a whole number "
+        + "from 1 to {highest_number}, in digits alone, with no leading zero",
+    }
+  }
+
+  names.map(name => by_name.get(name))
+}
+
+// The file has the numbers that the report shows, which start from 1.
+fn parse_color(text: Str) -> Color? {
+  number = try text.parse_digits(10)
+  if text.starts_with("0") or not (1 <= number <= highest_number) { return none }
+  Color(number - 1)
+}

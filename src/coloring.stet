@@ -1,5 +1,7 @@
 // Colors districts so that neighbors differ, with few colors. Four aren't always enough, since all
 // the pieces of a district have to match, so this searches, and adds a color when it's stuck.
+part recoloring
+
 import random { Rng }
 import ./contacts { Pair }
 import ./outlines { District }

@@ -1,6 +1,10 @@
+fn pairs_among(links: [Pair]) -> List<Pair> {
+  Set.of(links.filter(((a, b)) => a != b).map(((a, b)) => contacts.pair_of(a, b))).keys()
+}
+
 // Colors the districts, checks that neighbors differ, and returns how many colors that took.
 fn colors_used(count: Size, links: [Pair]) -> Int {
-  pairs = Set.of(links.filter(((a, b)) => a != b).map(((a, b)) => contacts.pair_of(a, b))).keys()
+  pairs = pairs_among(links)
   colors = color(count, pairs)
   expect colors.size == count and pairs.all(((a, b)) => colors[a] != colors[b])
   Set.of(colors).size
@@ -55,4 +59,60 @@ type Few = Int where 0 <= it < 9
 
 test "neighbors differ, however they're linked" (links: List<(Few, Few)>) {
   expect colors_used(9, links.map(((a, b)) => (Size(a), Size(b)))) <= 9
+}
+
+// Recolors the districts, and checks all that the answer promises apart from how few its colors
+// are.
+fn recolored(links: [Pair], listed: [Color?]) -> List<Color> {
+  pairs = pairs_among(links)
+  colors = recolor(color(listed.size, pairs), pairs, listed)
+  expect colors.size == listed.size and pairs.all(((a, b)) => colors[a] != colors[b])
+
+  in_file = Set.of(listed.filter_map(kept => kept))
+  for district, beside in contacts.neighbor_lists(listed.size, pairs) {
+    given = colors[district]
+    expect listed[district] is none or listed[district] == given
+    if in_file.has(given) { continue }
+
+    // A color is only brought in for a district that can't have a listed or a lower one.
+    taken = Set.of(beside.map(neighbor => colors[neighbor]))
+    expect taken.has_all(in_file) and taken.count(other => other < given) == given
+  }
+
+  colors
+}
+
+test "the listed colors are reused, and then the lowest others are brought in" {
+  expect recolored([(0, 1), (1, 2)], [6, 1, none]) == [6, 1, 6]
+  expect recolored(ring(3), [none, 4, 0]) == [1, 4, 0]
+  expect recolored(ring(4), [3, none, 3, none]) == [3, 0, 3, 0]
+  expect recolored([], [none, 98, none]) == [98, 98, 98]
+}
+
+test "a district that borders all 99 listed colors gets the next" {
+  listed = List<Color?>.filled_by(100, i => if i < 99 { Color(i) } else { none })
+  expect recolored(List<Pair>.filled_by(99, i => (i, 99)), listed)[99] == 99
+}
+
+test "of the neighbors that are listed with one color, the lowest pair is refused" {
+  expect recolor([0, 1, 0, 1], [(2, 3), (1, 2), (0, 1)], [4, 2, 2, 2]) fails Clash { pair: (1, 2) }
+}
+
+test "any list is kept, unless it gives two neighbors one color" (
+  links: List<(Few, Few)>,
+  rows: List<(Few, Few)>,
+) {
+  pairs = pairs_among(links.map(((a, b)) => (Size(a), Size(b))))
+  var listed = List<Color?>.filled(9, none)
+  for (district, kept) in rows {
+    var longer = copy listed
+    longer[district] = Color(kept)
+    if pairs.any(((a, b)) => longer[a] == kept and longer[b] == kept) {
+      expect recolor(color(9, pairs), pairs, longer) fails Clash { .. }
+    } else {
+      listed = longer
+    }
+  }
+
+  _ = recolored(pairs, listed)
 }

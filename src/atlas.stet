@@ -1,5 +1,5 @@
 // All that's worked out about one map.
-import ./coloring { Color }
+import ./coloring { Clash, Color }
 import ./contacts { Pair }
 import ./enclaves { Surrounders }
 import ./layout { Layout, RegionId }
@@ -75,6 +75,11 @@ pub fn of(take map: Outlines) -> Atlas fails BadMap {
   surrounders = enclaves.find(plan, pieces)
   colors = coloring.color(map.names.size, neighbors.keys())
   Atlas { map, plan, neighbors, corner_contacts, pieces, surrounders, colors }
+}
+
+// Colors the map again, and gives each district that's listed with a color that one.
+pub fn Atlas.keep_colors(edit self, listed: [Color?]) fails Clash {
+  @colors = coloring.recolor(@colors, @neighbors.keys(), listed)
 }
 
 fn describe(overlap: Overlap, map: Outlines) -> Text {

@@ -95,7 +95,10 @@ test "a district that borders all 99 listed colors gets the next" {
 }
 
 test "of the neighbors that are listed with one color, the lowest pair is refused" {
-  expect recolor([0, 1, 0, 1], [(2, 3), (1, 2), (0, 1)], [4, 2, 2, 2]) fails Clash { pair: (1, 2) }
+  expect recolor([0, 1, 0, 1], [(2, 3), (1, 2), (0, 1)], [4, 2, 2, 2]) fails Clash {
+    pair: (1, 2),
+    color: 2,
+  }
 }
 
 test "any list is kept, unless it gives two neighbors one color" (

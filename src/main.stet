@@ -6,6 +6,7 @@ import system
 import ./atlas { Atlas }
 import ./geojson
 import ./groups { Verdict }
+import ./listing
 import ./outlines { Number, Outlines }
 import ./picture
 import ./report
@@ -17,6 +18,7 @@ data Options {
   name: Text = "name",  // the property that names each district
   tolerance: Text?,  // first make corners and edges meet if they're within this distance
   groups: cli.File?,  // check the groups in this CSV file, whose columns are group and district
+  colors: cli.File?,  // keep the colors in this CSV file, whose columns are district and color
   table: cli.File?,  // save the neighbor table here, as CSV
   map: cli.File?,  // save the colored map here, as SVG
 }
@@ -26,6 +28,7 @@ Options is cli.Cli {
   name as "--name PROPERTY",
   tolerance as "--tolerance D",
   groups as "--groups FILE",
+  colors as "--colors FILE",
   table as "--table FILE",
   map as "--map FILE"
 }
@@ -79,6 +82,20 @@ fn check_groups(file: cli.File?, found: Atlas) -> List<Verdict> {
   groups.check(source, found) catch e { fail Failure.bad_input("--groups: {e.reason}") }
 }
 
+fn keep_colors(file: cli.File, edit found: Atlas) {
+  source = io.read_text(file.path()) catch e { fail Failure.bad_input("{e}") }
+  listed = listing.read(source, found.map.names) catch e {
+    fail Failure.bad_input("--colors: {e.reason}")
+  }
+
+  found.keep_colors(listed) catch clash {
+    (first, second) = (found.map.names[clash.pair.0], found.map.names[clash.pair.1])
+    fail Failure.bad_input(
+      "--colors: {first} and {second} are neighbors, so they can't both have color {clash.color + 1}"
+    )
+  }
+}
+
 // Refuses an output that would replace an input, or the other output.
 fn check_outputs(options: Options, redirected: io.Stat?) {
   {
@@ -90,7 +107,7 @@ fn check_outputs(options: Options, redirected: io.Stat?) {
         fail Failure.bad_input("{file} is standard input, and would be overwritten")
       }
 
-      for input in [options.outlines.file(), options.groups] {
+      for input in [options.outlines.file(), options.groups, options.colors] {
         if input is some(kept) and io.is_same_file(file.path(), kept.path()) {
           fail named_twice(file)
         }
@@ -146,8 +163,9 @@ fn run(options: Options) -> u8 {
   claim if fails Failure.bad_input(_) { io.save_or_print never called }
   claim never uses files except [files.read, io.save_or_print]
 
-  (found, shifts, redirected) = read_atlas(options)
+  var (found, shifts, redirected) = read_atlas(options)
   verdicts = check_groups(options.groups, found)
+  if options.colors is some(file) { keep_colors(file, edit found) }
   check_outputs(options, redirected)
   save_outputs(options, found)
   io.with_stdout(add => add(report.text(found, verdicts, shifts))) catch e {

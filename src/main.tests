@@ -692,6 +692,220 @@ test "two units of the last place give a rounded mosaic its neighbors back" (see
   })
 }
 
+// Runs the command on the map `in`, with these lines as the file of colors.
+fn run_with_colors(lines: Str, options: Str = "") -> CommandResult {
+  scenarios.write_file("colors", lines)
+  run_command("in --colors colors{options}")
+}
+
+test "listed districts get their colors, and the rest reuse them" with scenarios {
+  (rows, count, a, b, c) = each(("C,1\nA,3\nB,2\n", 3, 3, 2, 1), ("A,7\nB,2\n", 2, 7, 2, 7))
+  with_map(terrace(), () => {
+    expect run_with_colors("district,color\n{rows}") == CommandResult {
+      stdout: """
+        3 districts, 2 pairs of neighbors, {count} colors
+
+        Neighbors, with the length of each shared border:
+          A  color {a}  B (1)
+          B  color {b}  A (1), C (1)
+          C  color {c}  B (1)
+
+        Touching only at corners: none
+
+        {no_findings}
+
+        """,
+    }
+  })
+}
+
+// Each of these borders the other two.
+fn three_wards() -> List<Text> {
+  ["North: {box(0, 1, 4, 2)}", "West: {box(0, 0, 1, 1)}", "East: {box(1, 0, 4, 1)}"]
+}
+
+test "a color that's brought in is the lowest that the file doesn't use" with scenarios {
+  with_map(three_wards(), () => {
+    expect run_with_colors("color,district\n1,West\n5,North\n") == CommandResult {
+      stdout: """
+        3 districts, 3 pairs of neighbors, 3 colors
+
+        Neighbors, with the length of each shared border:
+          East   color 2  North (3), West (1)
+          North  color 5  East (3), West (1)
+          West   color 1  East (1), North (1)
+
+        Touching only at corners: none
+
+        {no_findings}
+
+        """,
+    }
+  })
+}
+
+test "districts that touch at a corner may share a color, and groups are judged" with scenarios {
+  shapes: List<Text> = [
+    "A: {box(0, 0, 1, 1)}",
+    "B: {box(1, 0, 2, 1)}",
+    "C: {box(1, 1, 2, 2)}",
+    "D: {box(0, 1, 1, 2)}",
+  ]
+  with_map(shapes, () => {
+    scenarios.write_file("groups", "group,district\nDiagonal,A\nDiagonal,C\n")
+    expect run_with_colors("district,color\nA,4\nC,4\n", " --groups groups") == CommandResult {
+      exit_code: 1,
+      stdout: """
+        4 districts, 4 pairs of neighbors, 2 colors
+
+        Neighbors, with the length of each shared border:
+          A  color 4  B (1), D (1)
+          B  color 1  A (1), C (1)
+          C  color 4  B (1), D (1)
+          D  color 1  A (1), C (1)
+
+        Touching only at corners:
+          A and C  at (1, 1)
+          B and D  at (1, 1)
+
+        {no_findings}
+
+        Groups:
+          Diagonal  falls into 2 parts: A | C
+
+        """,
+    }
+  })
+}
+
+test "colors are kept on a map that's adjusted within a tolerance" with scenarios {
+  shapes: List<Text> = [
+    "Hillside: 0,0 3,1 0,1",
+    "Market: 0,0 2,0 2,0.666667",
+    "Quay: 2,0 3,0 3,1 2,0.666667",
+  ]
+  with_map(shapes, () => {
+    result = run_with_colors("district,color\nQuay,2\nMarket,3\n", " --tolerance 0.000002")
+    expect result == CommandResult {
+      stdout: """
+        3 districts, 3 pairs of neighbors, 3 colors
+
+        Neighbors, with the length of each shared border:
+          Hillside  color 1  Market (2.10819), Quay (1.05409)
+          Market    color 3  Hillside (2.10819), Quay (0.666667)
+          Quay      color 2  Hillside (1.05409), Market (0.666667)
+
+        Touching only at corners: none
+
+        {no_findings}
+
+        Adjusted within the tolerance:
+          Hillside  by up to 3.16228e-07  at (2, 0.666667)
+
+        """,
+    }
+  })
+}
+
+test "a faulty file of colors is refused, and nothing is saved" with scenarios {
+  (rows, reason) = each(
+    ("", "there are no rows"),
+    ("North,1\nSouthbank,2\nWest,0\n", `the map has no district named "Southbank"`),
+    (
+      "North,99\nWest,100\n",
+      `the color of West is "100", but must be a whole number from 1 to 99, `
+        + "in digits alone, with no leading zero",
+    ),
+    ("East,2\nNorth,1\nEast,2\n", "East is listed twice"),
+    ("West,3\nNorth,3\n", "North and West are neighbors, so they can't both have color 3"),
+    ("West,3\nNorth,3\nEast,3\n", "East and North are neighbors, so they can't both have color 3"),
+    ("West,3\nNorth,3\nSouth,1\n", `the map has no district named "South"`),
+  )
+  with_map(three_wards(), () => {
+    expect run_with_colors("district,color\n{rows}", " --table out.csv --map out.svg")
+      == refusal("--colors: {reason}")
+    expect scenarios.read_file("out.csv") is none and scenarios.read_file("out.svg") is none
+  })
+}
+
+test "two districts that only a tolerance makes neighbors can't share a color" with scenarios {
+  with_map(["A: {box(0, 0, 1, 1)}", "B: 1.001,0 2,0 2,1 1.001,1"], () => {
+    expect run_with_colors("district,color\nA,1\nB,1\n").exit_code == 0
+    expect run_command("in --colors colors --tolerance 0.01")
+      == refusal("--colors: A and B are neighbors, so they can't both have color 1")
+  })
+}
+
+test "the file of colors has to exist, and no output replaces it" with scenarios {
+  option = each("--table", "--map")
+  with_map(terrace(), () => {
+    expect run_command("in --colors colors") == refusal(`"colors": no such file or folder`)
+    expect run_with_colors("district,color\nA,1\n", " {option} ./colors")
+      == refusal("./colors is named twice, and would be overwritten")
+    expect scenarios.read_file("colors") == "district,color\nA,1\n"
+  })
+}
+
+test "a number has its usual fill, whichever others are in use" with scenarios {
+  with_map(terrace(), () => {
+    expect run_with_colors("district,color\nA,7\nB,2\nC,99\n", " --map out").exit_code == 0
+    image = scenarios.read_file("out") else panic("the picture was saved")
+    expect image.split_text(`<path fill="#`).list()[1..].map(path => copy path[..6])
+      == ["62aca0", "8cc0de", "b8be8d"]
+  })
+}
+
+// Returns the color that a report gives each district. Each name has to be one word.
+fn colors_in(report: Str) -> Map<Text, Int> {
+  Map.of_pairs(report.lines().filter_map(line => {
+    [name, "color", number, ..] = line.words().list() else return none
+    (copy name, try number.to_int())
+  }))
+}
+
+// Returns the words of a report or a picture, without its colors, their count and their fills.
+fn without_colors(output: Str) -> List<Text> {
+  words = output.words().map(word => copy word)
+  var kept = List<Text>()
+  for i, word in words {
+    if word.starts_with("fill=") or word == "color" or word == "colors" { continue }
+    if i == 6 or i > 7 and words[i - 1] == "color" { continue }
+    kept.push(word)
+  }
+
+  kept
+}
+
+test "only the colors change, whatever the order of the rows and the outlines" (seed: u64)
+    with scenarios {
+  model = random_mosaic(seed)
+  with_map(model.drawn(1), () => {
+    usual = run_saving("usual", "", model.drawn(1))
+
+    // Each district's number is taken from a range that none of its neighbors uses.
+    var rng = random.new(seed), listed = List<(Text, Int)>()
+    for name, was in colors_in(usual.0.stdout) {
+      if listed.is_empty() or rng.below(2) == 0 { listed.push((name, 3 * was - rng.below(3))) }
+    }
+
+    var rows = listed.map(((name, number)) => "{name},{number}\n")
+    if rows.is_empty() { return }
+    scenarios.write_file("colors", "district,color\n" + rows.join(""))
+    kept = run_saving("kept", " --colors colors", model.drawn(1))
+    colors = colors_in(kept.0.stdout)
+    expect kept.0.exit_code == 0 and listed.all(((name, number)) => colors[name] == number)
+    expect kept.0.stdout.lines()[0]
+      .ends_with(", {Set.of(colors.values()).size.with_noun("color", "colors")}")
+
+    expect without_colors(kept.0.stdout) == without_colors(usual.0.stdout) and kept.1 == usual.1
+    expect kept.2.map(image => without_colors(image)) == usual.2.map(image => without_colors(image))
+
+    rng.shuffle(edit rows)
+    scenarios.write_file("colors", "district,color\n" + rows.join(""))
+    expect run_saving("shuffled", " --colors colors", model.drawn(2)) == kept
+  })
+}
+
 test "a damaged file is answered or refused" (position: u16, new_byte: u8?) with scenarios {
   var input = copy map_json(town()).bytes
   index = Int(position) % input.size

@@ -2,7 +2,7 @@
 part of coloring
 
 // Two neighbors that are listed with the same color.
-pub data Clash { pair: Pair }
+pub data Clash { pair: Pair, color: Color }
 
 // `usual` has the colors that the map gets with no list. Of several clashes, this fails with the
 // lowest pair.
@@ -10,7 +10,9 @@ pub fn recolor(usual: [Color], pairs: [Pair], listed: [Color?]) -> List<Color> f
   require listed.size == usual.size
 
   clashes = pairs.filter(((a, b)) => listed[a] is not none and listed[a] == listed[b])
-  if clashes.min() is some(pair) { fail Clash { pair } }
+  if clashes.min() is some(pair) {
+    fail Clash { pair, color: listed[pair.0] else panic("both are listed") }
+  }
 
   // The listed colors come first, and then those that are brought in.
   var palette = Set.of(listed.filter_map(kept => kept)).keys().sorted()

@@ -15,6 +15,8 @@ const swaps_per_district = 500
 const base_steps = 5_000_000
 const steps_per_pair = 300
 
+fn step_limit(pairs: [Pair]) -> Int { base_steps + steps_per_pair * pairs.size }
+
 // Returns each district's color. The same map always gets the same colors.
 pub fn color(count: Size, pairs: [Pair]) -> List<Color> {
   claim result.size == count
@@ -23,7 +25,7 @@ pub fn color(count: Size, pairs: [Pair]) -> List<Color> {
   }
 
   var painting = Painting.new(count, pairs), palette: Size = 0
-  var search = Search { rng: random.new(1), steps_left: base_steps + steps_per_pair * pairs.size }
+  var search = Search { rng: random.new(1), steps_left: step_limit(pairs) }
   for district in easiest_last(painting.neighbors) {
     search.make_room(edit painting, district, palette)
     palette = max(palette, painting.paint(district) + 1)
@@ -73,13 +75,14 @@ fn Painting.paint(edit self, district: District) -> Color {
 }
 
 // Returns the Kempe chain of `start`: all that's linked to it by districts of the two colors.
-// Returns none if that's more than `limit` districts.
+// Returns none if that's more than `limit` districts, or has one that's `fixed`.
 fn Painting.chain(
   self,
   start: District,
   a: Color,
   b: Color,
   limit: Int,
+  fixed: Set<District>,
   edit steps_left: Int,
 ) -> Set<District>? {
   require @colors[start] == a
@@ -99,7 +102,7 @@ fn Painting.chain(
 
     invariant every member in waiting { chain.has(member) }
 
-    if chain.size > limit { return none }
+    if chain.size > limit or fixed.has(district) { return none }
     steps_left -= @neighbors[district].size
     for done, neighbor in @neighbors[district] {
       invariant every member in chain {
@@ -138,10 +141,18 @@ spec fn Painting.is_closed_at(
   every neighbor in @neighbors[member] { chain.has(neighbor) or not @has_either(neighbor, a, b) }
 }
 
-// Trades two colors along a whole chain, which keeps all neighbors different.
-fn Painting.swap_chain(edit self, start: District, b: Color, limit: Int, edit steps_left: Int) {
+// Trades two colors along a whole chain, which keeps all neighbors different. Does nothing if the
+// chain has a district that's `fixed`.
+fn Painting.swap_chain(
+  edit self,
+  start: District,
+  b: Color,
+  limit: Int,
+  edit steps_left: Int,
+  fixed: Set<District> = Set(),
+) {
   a = @colors[start] else return
-  chain = @chain(start, a, b, limit, edit steps_left) else return
+  chain = @chain(start, a, b, limit, fixed, edit steps_left) else return
   for district in chain {
     invariant every i in 0..@colors.size {
       was = (old @colors)[i]

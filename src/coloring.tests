@@ -119,3 +119,59 @@ test "any list is kept, unless it gives two neighbors one color" (
 
   _ = recolored(pairs, listed)
 }
+
+// Lists about `percent` of the districts, and at least the first, with the colors that they had.
+fn some_of(printed: [Color], percent: Int, edit rng: Rng) -> List<Color?> {
+  List<Color?>.filled_by(printed.size, district => {
+    if district == 0 or rng.below(100) < percent { printed[district] } else { none }
+  })
+}
+
+test "squares still get two colors, and hexagons three, however few are listed" {
+  (slope, percent) = (each(0, 1), each(0, 1, 10, 50))
+  var rng = random.new(each(0..3))
+  printed = List<Color>.filled_by(900, at => [6, 2, 0][(at % 30 + at / 30) % (2 + slope)])
+  expect Set.of(recolored(grid(30, () => slope), some_of(printed, percent, edit rng))).size
+    == 2 + slope
+}
+
+test "two islands of squares get two colors, whichever way round each is listed" {
+  island = grid(30, () => 0)
+  var listed = List<Color?>.filled(1800, none)
+  listed[0] = 4
+  listed[each(900, 901)] = 4
+  expect Set.of(recolored(island + island.map(((a, b)) => (a + 900, b + 900)), listed))
+    == Set<Color>.of([4, 0])
+}
+
+test "a crowded map still gets four colors, if those that are listed came from four" {
+  var rng = random.new(each(0..5))
+  pairs = pairs_among(grid(17, () => 2 * rng.below(2) - 1))
+
+  // Numbering the districts backward gives other colors than the usual ones.
+  printed = color(289, pairs.map(((a, b)) => (288 - b, 288 - a))).reversed()
+  expect Set.of(recolored(pairs, some_of(printed, each(0, 5, 20, 50, 90), edit rng))).size == 4
+}
+
+// Whether the unlisted districts can all have one of the listed colors, by trying every way.
+fn can_do_with_listed(pairs: [Pair], listed: [Color?]) -> Bool {
+  if pairs.any(((a, b)) => listed[a] is not none and listed[a] == listed[b]) { return false }
+  district = listed.find(none) else return true
+  Set.of(listed.filter_map(kept => kept)).any(kept => {
+    var longer = copy listed
+    longer[district] = kept
+    can_do_with_listed(pairs, longer)
+  })
+}
+
+test "a small map gets no other color if the listed ones will do" {
+  var rng = random.new(each(0..60))
+  pairs = pairs_among(List<Pair>.filled_by(24, _ => (rng.below(12), rng.below(12))))
+  listed = [some(Color(8)), 3, 5] + List<Color?>.filled(9, none)
+  expect (Set.of(recolored(pairs, listed)).size == 3) == can_do_with_listed(pairs, listed)
+}
+
+test "the listed colors are tried alone, even where the usual ones are more" {
+  pairs = pairs_among(ring(6))
+  expect recolor([0, 1, 0, 2, 1, 2], pairs, [0, 1, none, none, none, none]) == [0, 1, 0, 1, 0, 1]
+}

@@ -1,5 +1,11 @@
 // Colors a map again, so that some districts keep the colors that are listed for them.
+//
+// It starts from the map's usual colors, which are few, and mends them around the listed ones.
 part of coloring
+
+// How often one district may oust its neighbors before the search gives up on it. This only affects
+// how many colors are used.
+const oustings_per_district = 5000
 
 // Two neighbors that are listed with the same color.
 pub data Clash { pair: Pair, color: Color }
@@ -16,11 +22,18 @@ pub fn recolor(usual: [Color], pairs: [Pair], listed: [Color?]) -> List<Color> f
 
   // The listed colors come first, and then those that are brought in.
   var palette = Set.of(listed.filter_map(kept => kept)).keys().sorted()
-  listed_count = palette.size
-  while palette.size <= (usual.max() else 0) { bring_in_color(edit palette) }
-
+  (listed_count, usual_count) = (palette.size, Set.of(usual).size)
   var painting = Painting.starting_from(usual, pairs, listed, palette)
-  while not fill_in(edit painting, palette) { bring_in_color(edit palette) }
+  while not fill_in(edit painting, palette, listed, step_limit(pairs)) {
+    bring_in_color(edit palette)
+
+    // A search with fewer colors than usual leaves a muddle, so start again with enough.
+    if palette.size <= usual_count {
+      while palette.size < usual_count { bring_in_color(edit palette) }
+      painting = Painting.starting_from(usual, pairs, listed, palette)
+    }
+  }
+
   for extra in palette[listed_count..] { painting.use_less(extra, palette) }
 
   painting.colors.map(painted => painted else panic("every district was filled in"))
@@ -32,8 +45,8 @@ fn bring_in_color(edit palette: List<Color>) {
   palette.push(lowest)
 }
 
-// Gives the map its usual colors, renamed to the palette's, and then the listed ones. The districts
-// that are in their way are left unpainted.
+// Gives the map its usual colors, renamed to the palette's as far as that goes, and then the listed
+// ones. The districts that are in their way are left unpainted.
 fn Painting.starting_from(
   usual: [Color],
   pairs: [Pair],
@@ -42,10 +55,21 @@ fn Painting.starting_from(
 ) -> Painting {
   var painting = Painting.new(usual.size, pairs)
   renamed = palette.sorted()
-  for district, was in usual { _ = painting.impose(district, renamed[was]) }
+  for district, was in usual {
+    if renamed.get(was) is some(now) { _ = painting.impose(district, now) }
+  }
 
+  var fixed = Set<District>(), steps_left = step_limit(pairs)
   for district, kept in listed {
-    if kept is some(wanted) { _ = painting.impose(district, wanted) }
+    wanted = kept else continue
+
+    // Swapping a chain ousts nobody, and can turn a whole checkerboard the other way round.
+    if steps_left > 0 and painting.colors[district] != wanted {
+      painting.swap_chain(district, wanted, usual.size, edit steps_left, fixed)
+    }
+
+    _ = painting.impose(district, wanted)
+    fixed.add(district)
   }
 
   painting
@@ -65,15 +89,46 @@ fn Painting.first_free(self, district: District, palette: [Color]) -> Color? {
   palette.first_where(candidate => not taken.has(candidate))
 }
 
-// Paints the unpainted districts from the palette, and returns false if any are left.
-fn fill_in(edit painting: Painting, palette: [Color]) -> Bool {
-  for district in 0..painting.colors.size {
-    if painting.colors[district] is none and painting.first_free(district, palette) is some(free) {
+// Paints the unpainted districts from the palette, and returns false if any are left. One that has
+// no free color takes one from its neighbors, which then wait their turn. It gains weight each
+// time, and the lightest neighbors give way, so that the search doesn't go round in circles.
+fn fill_in(edit painting: Painting, palette: [Color], listed: [Color?], steps: Int) -> Bool {
+  var waiting = Deque<District>()
+  for district, painted in painting.colors {
+    if painted is none { waiting.push_back(district) }
+  }
+
+  var rng = random.new(1), steps_left = steps, weights = List.filled(listed.size, 1)
+  while waiting.pop_front() is some(district) {
+    steps_left -= painting.neighbors[district].size * palette.size
+    if painting.first_free(district, palette) is some(free) {
       _ = painting.impose(district, free)
+    } else if steps_left > 0 and weights[district] <= oustings_per_district {
+      taken = painting.easiest_to_take(district, palette, listed, weights, edit rng) else continue
+      weights[district] += 1
+      for ousted in painting.impose(district, taken) { waiting.push_back(ousted) }
     }
   }
 
   not painting.colors.has(none)
+}
+
+// Of the colors that no neighbor is listed with, returns one whose holders weigh the least.
+fn Painting.easiest_to_take(
+  self,
+  district: District,
+  palette: [Color],
+  listed: [Color?],
+  weights: [Int],
+  edit rng: Rng,
+) -> Color? {
+  beside = @neighbors[district]
+  allowed = palette.filter(candidate => not beside.any(neighbor => listed[neighbor] == candidate))
+  allowed.min_by(candidate => {
+    weight =
+      beside.sum(neighbor => if @colors[neighbor] == candidate { weights[neighbor] } else { 0 })
+    (weight, rng.float())
+  })
 }
 
 // Moves each district that has the color to an earlier one in the palette, if one is free.

@@ -79,6 +79,28 @@ pub fn of(take map: Outlines) -> Atlas fails BadMap {
 
 // Colors the map again, and gives each district that's listed with a color that one.
 pub fn Atlas.keep_colors(edit self, listed: [Color?]) fails Clash {
+  // Each listed district has its listed color, and nothing but the colors changes.
+  claim if succeeds {
+    listed.size == @colors.size
+      and every district, kept in listed { kept is none or kept == @colors[district] }
+  }
+
+  claim identical(self, Atlas { ..old self, colors: @colors })
+
+  // A list is refused exactly when it gives one color to two districts that share a border.
+  claim fails == any a in 0..listed.size, b in 0..listed.size {
+    meaning.share_a_border(@map, a, b) and listed[a] is not none and listed[a] == listed[b]
+  }
+
+  // The table has each pair that shares a border, one way round.
+  prove every a: District, b: District {
+    meaning.share_a_border(@map, a, b)
+      == (a != b and (@neighbors.has((a, b)) or @neighbors.has((b, a))))
+  } by {
+    contacts.separated_when_sharing(@plan, @map, a, b)
+    contacts.separated_when_sharing(@plan, @map, b, a)
+  }
+
   @colors = coloring.recolor(@colors, @neighbors.keys(), listed)
 }
 

@@ -92,6 +92,10 @@ fn Painting.chain(
     }
   }
 
+  claim if result is some(chain) {
+    every member in chain { not fixed.has(member) }
+  }
+
   var chain = Set<District>.of([start]), waiting: List<District> = [start]
   while waiting.pop() is some(district) {
     invariant every member in chain {
@@ -101,6 +105,7 @@ fn Painting.chain(
     }
 
     invariant every member in waiting { chain.has(member) }
+    invariant every member in chain { waiting.has(member) or not fixed.has(member) }
 
     if chain.size > limit or fixed.has(district) { return none }
     steps_left -= @neighbors[district].size
@@ -112,6 +117,7 @@ fn Painting.chain(
       }
 
       invariant every member in waiting { chain.has(member) }
+      invariant every member in chain { waiting.has(member) or not fixed.has(member) }
       invariant every seen in @neighbors[district][..done] {
         chain.has(seen) or not @has_either(seen, a, b)
       }
@@ -151,6 +157,10 @@ fn Painting.swap_chain(
   edit steps_left: Int,
   fixed: Set<District> = Set(),
 ) {
+  claim every i in 0..@colors.size {
+    if fixed.has(i) { @colors[i] == (old @colors)[i] }
+  }
+
   a = @colors[start] else return
   chain = @chain(start, a, b, limit, fixed, edit steps_left) else return
   for district in chain {

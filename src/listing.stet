@@ -12,6 +12,26 @@ const highest_number = 99
 
 // Takes CSV with the columns `district` and `color`. Returns each district's color, if it's listed.
 pub fn read(source: Str, names: [Text]) -> List<Color?> fails BadColors {
+  // A file is refused for these faults and no others.
+  claim if csv.decode<Row>(source, ',') returns rows {
+    succeeds
+      == (not rows.is_empty()
+        and (every row in rows {
+          names.has(row.district) and parse_color(row.color) is not none
+        })
+        and every j in 0..rows.size, i in 0..j { rows[i].district != rows[j].district })
+  }
+
+  // A district is listed exactly when a row names it, and with that row's color.
+  claim if succeeds and csv.decode<Row>(source, ',') returns rows {
+    result.size == names.size and every district, name in names {
+      (result[district] is not none) == rows.any(row => row.district == name)
+        and every row in rows {
+          if row.district == name { result[district] == parse_color(row.color) }
+        }
+    }
+  }
+
   rows = csv.decode<Row>(source, ',') catch e { fail BadColors { reason: "{e}" } }
   if rows.is_empty() { fail BadColors { reason: "there are no rows" } }
 

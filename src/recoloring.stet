@@ -14,6 +14,18 @@ pub data Clash { pair: Pair, color: Color }
 // lowest pair.
 pub fn recolor(usual: [Color], pairs: [Pair], listed: [Color?]) -> List<Color> fails Clash {
   require listed.size == usual.size
+  claim fails == pairs.any(pair => is_clash(pair, listed))
+  claim if fails Clash(clash) {
+    pairs.has(clash.pair) and is_clash(clash.pair, listed) and listed[clash.pair.0] == clash.color
+  }
+
+  claim if succeeds {
+    result.size == usual.size
+      and (every district, kept in listed { kept is none or kept == result[district] })
+      and every (a, b) in pairs {
+        a < result.size and b < result.size and (a == b or result[a] != result[b])
+      }
+  }
 
   clashes = pairs.filter(((a, b)) => listed[a] is not none and listed[a] == listed[b])
   if clashes.min() is some(pair) {
@@ -25,6 +37,8 @@ pub fn recolor(usual: [Color], pairs: [Pair], listed: [Color?]) -> List<Color> f
   (listed_count, usual_count) = (palette.size, Set.of(usual).size)
   var painting = Painting.starting_from(usual, pairs, listed, palette)
   while not fill_in(edit painting, palette, listed, step_limit(pairs)) {
+    invariant painting.keeps(listed) and painting.has_pairs(pairs)
+
     bring_in_color(edit palette)
 
     // A search with fewer colors than usual leaves a muddle, so start again with enough.
@@ -34,9 +48,26 @@ pub fn recolor(usual: [Color], pairs: [Pair], listed: [Color?]) -> List<Color> f
     }
   }
 
-  for extra in palette[listed_count..] { painting.use_less(extra, palette) }
+  for extra in palette[listed_count..] {
+    invariant painting.keeps(listed) and painting.has_pairs(pairs)
+
+    painting.use_less(extra, palette, listed)
+  }
 
   painting.colors.map(painted => painted else panic("every district was filled in"))
+}
+
+spec fn is_clash(pair: Pair, listed: [Color?]) -> Bool {
+  listed.get(pair.0) is some(some(kept)) and listed.get(pair.1) is some(other) and other == kept
+}
+
+spec fn Painting.keeps(self, listed: [Color?]) -> Bool {
+  listed.size == @colors.size
+    and every district, kept in listed { kept is none or kept == @colors[district] }
+}
+
+spec fn Painting.has_pairs(self, pairs: [Pair]) -> Bool {
+  every (a, b) in pairs { a < @neighbors.size and @neighbors[a].has(b) }
 }
 
 fn bring_in_color(edit palette: List<Color>) {
@@ -53,14 +84,30 @@ fn Painting.starting_from(
   listed: [Color?],
   palette: [Color],
 ) -> Painting {
+  proved require listed.size == usual.size and not pairs.any(pair => is_clash(pair, listed))
+  claim result.keeps(listed) and result.has_pairs(pairs)
+
   var painting = Painting.new(usual.size, pairs)
+  spec beside = painting.neighbors
+  prove every a in 0..beside.size {
+    every b in beside[a] { listed[a] is none or listed[a] != listed[b] }
+  }
+
   renamed = palette.sorted()
   for district, was in usual {
+    invariant painting.neighbors == beside
+
     if renamed.get(was) is some(now) { _ = painting.impose(district, now) }
   }
 
   var fixed = Set<District>(), steps_left = step_limit(pairs)
   for district, kept in listed {
+    invariant painting.neighbors == beside
+    invariant every earlier in 0..district {
+      listed[earlier] is none
+        or (fixed.has(earlier) and painting.colors[earlier] == listed[earlier])
+    }
+
     wanted = kept else continue
 
     // Swapping a chain ousts nobody, and can turn a whole checkerboard the other way round.
@@ -77,14 +124,34 @@ fn Painting.starting_from(
 
 // Gives a district the color, and takes it from the neighbors that have it. Returns those.
 fn Painting.impose(edit self, district: District, wanted: Color) -> List<District> {
+  claim @neighbors == old @neighbors and @colors[district] == wanted
+  claim every other in result {
+    @neighbors[district].has(other) and (old @colors)[other] == wanted
+  }
+
+  claim every other in 0..@colors.size {
+    other == district or result.has(other) or @colors[other] == (old @colors)[other]
+  }
+
   ousted = @neighbors[district].filter(neighbor => @colors[neighbor] == wanted)
-  for neighbor in ousted { @colors[neighbor] = none }
+  for done, neighbor in ousted {
+    invariant every other in 0..@colors.size {
+      @colors[other] == if ousted[..done].has(other) { none } else { (old @colors)[other] }
+    }
+
+    @colors[neighbor] = none
+  }
+
   @colors[district] = wanted
   ousted
 }
 
 // Returns the first of the palette's colors that no neighbor has.
 fn Painting.first_free(self, district: District, palette: [Color]) -> Color? {
+  claim if result is some(free) {
+    every neighbor in @neighbors[district] { @colors[neighbor] != free }
+  }
+
   taken = Set.of(@neighbors[district].filter_map(neighbor => @colors[neighbor]))
   palette.first_where(candidate => not taken.has(candidate))
 }
@@ -93,13 +160,21 @@ fn Painting.first_free(self, district: District, palette: [Color]) -> Color? {
 // no free color takes one from its neighbors, which then wait their turn. It gains weight each
 // time, and the lightest neighbors give way, so that the search doesn't go round in circles.
 fn fill_in(edit painting: Painting, palette: [Color], listed: [Color?], steps: Int) -> Bool {
+  proved require painting.keeps(listed)
+  claim painting.keeps(listed) and painting.neighbors == old painting.neighbors
+
   var waiting = Deque<District>()
   for district, painted in painting.colors {
+    invariant every other in waiting { other < listed.size and listed[other] is none }
+
     if painted is none { waiting.push_back(district) }
   }
 
   var rng = random.new(1), steps_left = steps, weights = List.filled(listed.size, 1)
   while waiting.pop_front() is some(district) {
+    invariant painting.keeps(listed) and painting.neighbors == old painting.neighbors
+    invariant every other in waiting { other < listed.size and listed[other] is none }
+
     steps_left -= painting.neighbors[district].size * palette.size
     if painting.first_free(district, palette) is some(free) {
       _ = painting.impose(district, free)
@@ -122,6 +197,10 @@ fn Painting.easiest_to_take(
   weights: [Int],
   edit rng: Rng,
 ) -> Color? {
+  claim if result is some(taken) {
+    every neighbor in @neighbors[district] { listed.get(neighbor) != some(some(taken)) }
+  }
+
   beside = @neighbors[district]
   allowed = palette.filter(candidate => not beside.any(neighbor => listed[neighbor] == candidate))
   allowed.min_by(candidate => {
@@ -131,10 +210,17 @@ fn Painting.easiest_to_take(
   })
 }
 
-// Moves each district that has the color to an earlier one in the palette, if one is free.
-fn Painting.use_less(edit self, extra: Color, palette: [Color]) {
-  for district in 0..@colors.size {
-    if @colors[district] == extra and @first_free(district, palette) is some(free) {
+// Moves each unlisted district that has the color to an earlier one in the palette, if one is free.
+fn Painting.use_less(edit self, extra: Color, palette: [Color], listed: [Color?]) {
+  proved require @keeps(listed)
+  claim @keeps(listed) and @neighbors == old @neighbors
+
+  for district, kept in listed {
+    invariant @keeps(listed) and @neighbors == old @neighbors
+
+    if kept is none
+        and @colors[district] == extra
+        and @first_free(district, palette) is some(free) {
       _ = @impose(district, free)
     }
   }

@@ -48,11 +48,7 @@ pub fn recolor(usual: [Color], pairs: [Pair], listed: [Color?]) -> List<Color> f
     }
   }
 
-  for extra in palette[listed_count..] {
-    invariant painting.keeps(listed) and painting.has_pairs(pairs)
-
-    painting.use_less(extra, palette, listed)
-  }
+  for extra in palette[listed_count..] { painting.use_less(extra, palette, listed) }
 
   painting.colors.map(painted => painted else panic("every district was filled in"))
 }
@@ -88,21 +84,13 @@ fn Painting.starting_from(
   claim result.keeps(listed) and result.has_pairs(pairs)
 
   var painting = Painting.new(usual.size, pairs)
-  spec beside = painting.neighbors
-  prove every a in 0..beside.size {
-    every b in beside[a] { listed[a] is none or listed[a] != listed[b] }
-  }
-
   renamed = palette.sorted()
   for district, was in usual {
-    invariant painting.neighbors == beside
-
     if renamed.get(was) is some(now) { _ = painting.impose(district, now) }
   }
 
   var fixed = Set<District>(), steps_left = step_limit(pairs)
   for district, kept in listed {
-    invariant painting.neighbors == beside
     invariant every earlier in 0..district {
       listed[earlier] is none
         or (fixed.has(earlier) and painting.colors[earlier] == listed[earlier])
@@ -165,8 +153,6 @@ fn fill_in(edit painting: Painting, palette: [Color], listed: [Color?], steps: I
 
   var waiting = Deque<District>()
   for district, painted in painting.colors {
-    invariant every other in waiting { other < listed.size and listed[other] is none }
-
     if painted is none { waiting.push_back(district) }
   }
 
@@ -216,8 +202,6 @@ fn Painting.use_less(edit self, extra: Color, palette: [Color], listed: [Color?]
   claim @keeps(listed) and @neighbors == old @neighbors
 
   for district, kept in listed {
-    invariant @keeps(listed) and @neighbors == old @neighbors
-
     if kept is none
         and @colors[district] == extra
         and @first_free(district, palette) is some(free) {

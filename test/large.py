@@ -61,6 +61,19 @@ fills = {path[0].text: path.get("fill") for path in paths}
 assert all(fills[a] != fills[b] for a, b in expected)
 assert len(set(fills.values())) == 4
 
+# Nine bricks in ten keep their colors, under other numbers, and the rest need no fifth.
+color_pattern = re.compile(r"^  (brick \d+) +color (\d+)", re.MULTILINE)
+listed = {name: "9275"[int(number) - 1] for name, number in color_pattern.findall(report)}
+listed = dict(random.sample(sorted(listed.items()), len(features) * 9 // 10))
+with open("colors.csv", "w") as file:
+    file.write("district,color\n" + "".join(f"{name},{color}\n" for name, color in listed.items()))
+
+kept = subprocess.check_output([os.environ["PROGRAM"], *command, "--colors", "colors.csv"], text=True)
+colors = dict(color_pattern.findall(kept))
+assert listed.items() <= colors.items() and set(colors.values()) == set("9275")
+assert all(colors[a] != colors[b] for a, b in expected)
+assert color_pattern.sub(r"\1", kept) == color_pattern.sub(r"\1", report)
+
 # Rounded, the wall overlaps itself, and a tolerance gives it the same neighbors again.
 with open("wall.geojson") as exact, open("rounded.geojson", "w") as file:
     file.write(re.sub(r"\d+e-20", lambda number: f"{float(number[0]) * 1.2345:.6f}", exact.read()))

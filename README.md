@@ -49,6 +49,7 @@ That prints:
 | `--name PROPERTY` | The property that names each district, `name` by default. Features with the same name are one district |
 | `--tolerance D` | First makes corners and edges meet if they're within the distance D, for [a rounded map](#rounded-maps) |
 | `--groups FILE` | Checks the groups in a CSV file with the columns `group` and `district` |
+| `--colors FILE` | Gives districts [the colors that they had](#keeping-colors), from a CSV file with the columns `district` and `color` |
 | `--table FILE` | Saves the neighbor table as CSV: `district,neighbor,shared_length`, with each pair both ways round |
 | `--map FILE` | Saves the colored map as SVG |
 
@@ -135,6 +136,52 @@ A rounded wall of 102,400 districts took 2 seconds. A tolerance about doubles a 
 that lie close together cost more: 100,000 such strips, each millions of times as long as it's wide,
 took 30 seconds in place of 5.
 
+## Keeping colors
+
+The colors start afresh on each run, so a small redrawing can change most of them. To keep them, list
+some or all of the districts with the numbers that the last report showed, as example/colors.csv does:
+
+    district,color
+    Abbey,1
+    Old Mill,2
+    Harbor,3
+    Midtown,7
+    Northmoor,2
+
+Then run:
+
+    tmp/main example/county.geojson --colors example/colors.csv --map tmp/county.svg
+
+The report begins:
+
+    8 districts, 13 pairs of neighbors, 4 colors
+
+    Neighbors, with the length of each shared border:
+      Abbey      color 1  Northmoor (11.6323)
+      Eastgate   color 1  Harbor (9.05539), Midtown (6.57647), Northmoor (6.08276)
+      Harbor     color 3  Eastgate (9.05539), Midtown (1), Northmoor (9.56155), Old Mill (3.16228)
+      Midtown    color 7  Eastgate (6.57647), Harbor (1), Northmoor (9.12414), Old Mill (4), Westfield (5.09902)
+      Northmoor  color 2  Abbey (11.6323), Eastgate (6.08276), Harbor (9.56155), Midtown (9.12414), Westfield (6.08276)
+      Old Mill   color 2  Harbor (3.16228), Midtown (4), Southbank (5.09902)
+      Southbank  color 3  Old Mill (5.09902), Westfield (6.08276)
+      Westfield  color 1  Midtown (5.09902), Northmoor (6.08276), Southbank (6.08276)
+
+A color is a whole number from 1 to 99, in digits alone, with no leading zero, and a number always
+has the same fill in the picture. The districts that aren't listed reuse the file's numbers if the
+search finds a way. Any others that it brings in are the lowest that the file doesn't use.
+
+The file is refused if it has no rows, a district that isn't on the map or is listed twice, or a
+color that's written any other way. **It's also refused if it gives two neighbors the same color,**
+as it may once a redrawing has brought them together. Take one of the two out of the file:
+
+    borders: --colors: Abbey and Northmoor are neighbors, so they can't both have color 1
+
+**Keeping colors can cost an extra one,** since a new district may border all of the old colors. To
+avoid that, leave its neighbors out of the file too. The search doesn't promise the fewest. With only
+a scattered 10% to 50% of the districts listed, it sometimes gave a few of them a fifth color where
+four would do: in about 1 run in 100 on 300 districts, and in most runs on 100,000. On those, it took
+up to 6 seconds more than a run without the option.
+
 ## What's proved
 
 The proofs start from the outlines as they've been read, and end at what's been found about the
@@ -154,6 +201,16 @@ For every map that's answered:
 - A piece or a whole district is recorded as surrounded exactly when one other district cuts it off
   from the outside, and the district that's named does. This starts from the regions that the sweep
   found.
+
+With `--colors`, all of that still holds, and:
+
+- Once the file has been read as CSV, its rows are refused exactly when there are none, or one has a
+  district that isn't on the map, a repeated district or a faulty color. Otherwise the districts
+  that they name are listed with their rows' colors, and no others are. How a color's digits are
+  read is only tested.
+- That list is refused exactly when it gives one color to two districts that share a border.
+- Otherwise each listed district gets its listed color, and nothing else that was found about the
+  map changes, apart from the other districts' colors.
 
 For every adjustment that isn't refused:
 
@@ -208,7 +265,9 @@ The rest is tested, mostly against slow models on random maps, and on a wall of 
 - The parts that are listed for a group that falls apart, and the number of pieces of its land.
 - That the report, the table, the picture and the exit code show what was found, with one fill for
   all of a district's pieces and a different fill for each color number.
+- That `--colors` reuses the file's numbers and then brings in the lowest others, that the order of
+  its rows changes no answer, and which row or which two neighbors a refusal names.
 - That an output never replaces an input or the other output. An input that comes through a pipe
   has no name, and so isn't protected.
 - That the colors are few. The tested maps of one-piece districts take at most four, but the search
-  doesn't promise the fewest, and districts in several pieces can need more.
+  doesn't promise the fewest, and districts in several pieces or with listed colors can need more.

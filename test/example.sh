@@ -14,6 +14,9 @@ grep -qx 'Midtown,Harbor,1' neighbors.csv
 "$PROGRAM" "$example/rounded.geojson" --tolerance 0.000002 > rounded.txt
 diff "$example/rounded.txt" rounded.txt
 
+"$PROGRAM" "$example/county.geojson" --colors "$example/colors.csv" > recolored.txt
+diff "$example/recolored.txt" recolored.txt
+
 cat "$example/county.geojson" | "$PROGRAM" - > piped.txt
 [ "$(head -n 1 piped.txt)" = "$(head -n 1 report.txt)" ]
 

@@ -863,18 +863,20 @@ fn colors_in(report: Str) -> Map<Text, Int> {
   }))
 }
 
-// Returns the words of a report or a picture, without its colors, their count and their fills.
-fn without_colors(output: Str) -> List<Text> {
-  words = output.words().map(word => copy word)
-  var kept = List<Text>()
-  for i, word in words {
-    if word.starts_with("fill=") or word == "color" or word == "colors" { continue }
-    if i == 6 or i > 7 and words[i - 1] == "color" { continue }
-    kept.push(word)
-  }
-
-  kept
+// Returns the words on each line of a report or a picture, without the colors, their count and
+// their fills.
+fn without_colors(output: Str) -> List<List<Text>> {
+  output.lines().map(line => {
+    var words = line.words().map(word => copy word)
+    if words is [_, "color", _, ..] { words.remove_range(1, 3) }
+    if words is [.., "neighbors,", _, "color" | "colors"] { words.truncate(words.size - 2) }
+    words.filter(word => not (line.starts_with("<path") and word.starts_with("fill=")))
+  })
 }
+
+expect without_colors("1 district, 0 pairs of neighbors, 1 color\n\nNeighbors:\n  A  color 7  none")
+    .map(words => words.join(" "))
+  == ["1 district, 0 pairs of neighbors,", "", "Neighbors:", "A none"]
 
 test "only the colors change, whatever the order of the rows and the outlines" (seed: u64)
     with scenarios {

@@ -176,11 +176,14 @@ as it may once a redrawing has brought them together. Take one of the two out of
 
     borders: --colors: Abbey and Northmoor are neighbors, so they can't both have color 1
 
-**Keeping colors can cost an extra one,** since a new district may border all of the old colors. To
-avoid that, leave its neighbors out of the file too. The search doesn't promise the fewest. With only
-a scattered 10% to 50% of the districts listed, it sometimes gave a few of them a fifth color where
-four would do: in about 1 run in 100 on 300 districts, and in most runs on 100,000. On those, it took
-up to 6 seconds more than a run without the option.
+**Keeping colors can cost an extra one,** since a new district may border all of the old colors. When
+one precinct of about 300 was split and all the others were listed, 37 maps in 100 needed a fifth
+color. Leaving its neighbors out of the file too brought that down to 20.
+
+In those runs no fifth color could have been avoided, but the search doesn't promise the fewest.
+With only a scattered 10% to 50% of the districts listed, it sometimes gave a few of them a fifth
+color where four would do: in about 1 run in 100 on 300 districts, and in most runs on 100,000. On
+maps that large, the option added up to 6 seconds.
 
 ## What's proved
 

@@ -188,40 +188,42 @@ maps that large, the option added up to 6 seconds.
 ## What's proved
 
 The proofs start from the outlines as they've been read, and end at what's been found about the
-map. src/meaning.stet says what "share a border" means there: on some part of some line, the edges
-of the two districts have their land on opposite sides. With `--tolerance`, the outlines that are
-meant here are the adjusted ones.
+map. Reading the files, passing each option on to the step that uses it, and writing the report,
+the table and the picture are only tested.
+
+Two districts "share a border" if their edges run along the same part of a line, with their land on
+opposite sides (src/meaning.stet). With `--tolerance`, the rules below are about the adjusted
+outlines. **Those may have other neighbors than the map had before it was rounded:** two corners
+that are a few times D apart can cost a much longer border beside them.
 
 For every map that's answered:
 
-- Two districts are in the neighbor table exactly when their outlines share a border of positive
+- Two districts are found to be neighbors exactly when their outlines share a border of positive
   length, wherever their corners are. Such a pair is never also recorded as a corner contact.
 - Each district gets one color number, and two that share a border never get the same one.
 - Every border that's found has a length, and has the districts on each side that the outlines put
   there. No part of an outline is missed, except where it has the same thing on both sides.
-- A group is judged to hang together exactly when the map's own neighbor table links all of its
-  members, through members alone. This starts from the groups as they've been read.
+- A group is judged to hang together exactly when shared borders link all of its members, through
+  members alone. Gathering each group's members from the file's rows is only tested.
 - A piece or a whole district is recorded as surrounded exactly when one other district cuts it off
-  from the outside, and the district that's named does. This starts from the regions that the sweep
-  found.
+  from the outside, and the district that's named does. Dividing the map into pieces and gaps,
+  which this rests on, is only tested.
 
 With `--colors`, all of that still holds, and:
 
 - Once the file has been read as CSV, its rows are refused exactly when there are none, or one has a
-  district that isn't on the map, a repeated district or a faulty color. Otherwise the districts
-  that they name are listed with their rows' colors, and no others are. How a color's digits are
-  read is only tested.
-- That list is refused exactly when it gives one color to two districts that share a border.
-- Otherwise each listed district gets its listed color, and nothing else that was found about the
-  map changes, apart from the other districts' colors.
+  district that isn't on the map, a repeated district or a faulty color. Which colors are faulty,
+  and which number a color's digits stand for, are only tested.
+- Sound rows are still refused if they give one color to two neighbors, and only then.
+- Otherwise each listed district gets its row's color, and nothing but the colors changes.
 
-For every adjustment that isn't refused:
+With `--tolerance D`, if the run isn't refused:
 
-- No outline moves farther than the figure that's recorded for its district, and no figure is above
-  the tolerance. Each new edge lies wholly within that figure of an old edge of its ring, and each
-  old corner is within it of a new one. For a district with no figure, that distance is zero. This
-  starts from the corners where each ring turns, and from D in the map's own scale. Finding those is
-  only tested, and so is that everything that should move does.
+- No district is recorded as moving more than D, and none moves more than is recorded for it, which
+  is zero if it isn't listed. That is, each new edge lies within that distance of an old edge of its
+  ring, and each old corner is within it of a new corner.
+- The rest is only tested: finding the corners where a ring turns, converting D to the map's scale,
+  that the new edges still go all the way round the ring, and that everything that should move does.
 
 On the way there:
 

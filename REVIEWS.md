@@ -1,5 +1,69 @@
 # Reviews
 
+## 2027-01-09, at fbdd9d8: two small bugs
+
+Both break a line of NOTES.md, and both are rare. Neither affects neighbors, colors or group verdicts.
+
+### Bugs
+1. **A piece with plenty of room for its name can get no label.** The map is one district, Elm, run
+   with `--map`:
+
+       [0,0] [1,0] [1,41] [60,41] [60,49] [1,49] [1,100] [0,100] [0,0]
+
+   It should be labeled, since NOTES.md says "A piece is labeled in the picture if its name fits",
+   and its arm is 600 by 80 pixels. The picture has no label at all, so in print the district has
+   no name. With the arm moved north by 4 (45 and 53 for 41 and 49), "Elm" is drawn in it at the
+   largest size. On 200 random maps, this befell 1 of 4,389 districts that had a clear 60 by 30
+   pixels for a name of three letters.
+2. **Where two districts surround a third and neither is the innermost, the wrong one can be
+   named.** Each square here is given as west, south, east, north:
+
+       Q  -9,-9,9,9   with the hole  -8,-8,8,8
+       P  -8,-8,8,8   with the hole  -7,-7,7,7
+       X  -4,0,-3,1   and  0,0,1,1   and  4,0,5,1
+       P  16,-4,24,4  with the hole  17,-3,23,3
+       Q  18,-2,22,2  with the hole  19,-1,21,1
+       X  19,-1,21,1
+
+   The answer should be "X  inside Q", since NOTES.md names "the one that shuts in the fewest pieces
+   and gaps with them". Besides X's own pieces, Q shuts in two with them (P's main piece and the
+   western gap), and P three (both gaps and Q's detached piece). The report says "X  inside P",
+   which does surround X. With just the first of X's three western islands, it says Q.
+
+### For the owner to decide
+The six points of the review below are still open. These are new, and break no written rule.
+
+7. **Two ditto marks in a notes column hide rows, and can pass a group that falls apart.** CSV takes
+   all that's between the two quotes as one cell, and the column is ignored. On the example county,
+   this file gets "hangs together" and exit code 0:
+
+       group,district,note
+       Center,Midtown,from the draft
+       Center,Harbor,"
+       Center,Southbank,"
+
+   With an x for each mark, Center "falls into 2 parts". A colors file loses rows in the same way. It
+   takes a file typed by hand, since a spreadsheet would escape the marks. Should a line break in an
+   ignored column be refused, or the report give each group's number of members?
+8. **The table may be altered by Excel.** It has no byte-order mark, and names such as `01001` and
+   `1-2` are written bare. `stet doc csv.Writer.for_people` warns that Excel then garbles "Île" and
+   converts such names to numbers or dates. I saw the file's bytes, but had no Excel to try.
+
+### What was tried
+- 20,000 scribbled maps with holes and several pieces, against an independent exact model of which
+  are refused. For the 2,377 that were answered, it also checked the report, and the picture's
+  areas, fills and label positions. All agreed.
+- 6,000 such maps with their corners nudged, against an independent model of `--tolerance`: the
+  adjusted map's answer, each figure and place, and which polygon is erased. All agreed.
+- 21,649 refusals, each of which named districts that really were at fault.
+- `--colors` on maps of 324 and 40,000 districts, listing a half, the rim, stripes or single colors,
+  and on districts in many scattered pieces, which took up to 230 colors. Two runs on 40,000 took a
+  fifth color where four would do, as README.md warns.
+- Every Unicode character in names, which left the picture well-formed. A full disk, a write cut
+  short, closed streams, dangling and looping links, and one file as both groups and colors.
+- 90,000 districts with 17-digit coordinates, or with one coordinate of 1e-100 (under 5 s). A file
+  of 1.06 GB, just under the limit, with 217,000 districts, took 168 s and 9.5 GB with both outputs.
+
 ## 2027-01-09, at 628c01d: no bug found
 
 ### For the owner to decide

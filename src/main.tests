@@ -605,6 +605,63 @@ test "a shift whose square is too small for a float is still shown" with scenari
   })
 }
 
+const thin_warning = "thin, so it may hide a border"
+
+// Before the rounding, A and B shared a border of 0.00055.
+test "a gap that a tolerance leaves in place of a long border is called thin" with scenarios {
+  shapes: List<Text> = [
+    "A: -87.67853,41.889136 -87.674729,41.909968 -87.684411,41.916714",
+    "B: -87.668689,41.894258 -87.67843,41.889682 -87.680576,41.877919",
+    "C: -87.680576,41.877919 -87.67853,41.889136 -87.678531,41.88914 "
+      + "-87.680215,41.897039 -87.693393,41.884084",
+  ]
+  with_map(shapes, () => {
+    expect run_command("in --tolerance 2e-6") == CommandResult {
+      stdout: """
+        3 districts, 2 pairs of neighbors, 2 colors
+
+        Neighbors, with the length of each shared border:
+          A  color 1  C (0.00807651)
+          B  color 1  C (0.0114021)
+          C  color 2  A (0.00807651), B (0.0114021)
+
+        Touching only at corners:
+          A and B  at (-87.67843, 41.889682)
+
+        Surrounded by another district: none
+
+        Districts with detached pieces: none
+
+        Gaps that no district covers:
+          area 4.73e-10  at (-87.678531, 41.88914)  beside A, B, C  thin, so it may hide a border
+
+        Adjusted within the tolerance:
+          A  by up to 1.70174e-06  at (-87.678531, 41.88914)
+          B  by up to 3.83369e-07  at (-87.67853, 41.889136)
+
+        """,
+    }
+  })
+}
+
+test "only the thin gaps get the warning, and only with a tolerance" with scenarios {
+  shapes: List<Text> = [
+    "A: {box(0, 0, 20, 5)}",
+    "B: 0,5 4,5 4,7 6,7 6,5 12,5 12,7 15,7 15,5 20,5 20,10 0,10",
+  ]
+  with_map(shapes, () => {
+    expect not run_command("in").stdout.contains(thin_warning)
+    expect run_command("in --tolerance 1").stdout.ends_with("""
+      Gaps that no district covers:
+        area 4  at (4, 5)   beside A, B  thin, so it may hide a border
+        area 6  at (12, 5)  beside A, B
+
+      Adjusted within the tolerance: none
+
+      """)
+  })
+}
+
 // Saves the table and the picture under `name`, and returns them with the result.
 fn run_saving(name: Str, options: Str, shapes: [Text]) -> (CommandResult, Text?, Text?) {
   result = run_command("- --table {name}.csv --map {name}.svg{options}", input: map_json(shapes))

@@ -662,6 +662,57 @@ test "only the thin gaps get the warning, and only with a tolerance" with scenar
   })
 }
 
+// Returns the lines of a report's gaps that have the warning, up to the districts beside each.
+fn thin_gaps(report: Str) -> List<Text> {
+  report.lines()
+    .filter(line => line.ends_with("  {thin_warning}"))
+    .map(line => line.cut_text("beside").0.words().list().join(" "))
+}
+
+test "a mosaic's gap is thin if its area is at most D times half its shores" (seed: u64)
+    with scenarios {
+  // With no slant, no corner is nearer than 1 to anything, so nothing is adjusted.
+  model = Mosaic { ..random_mosaic(seed), slant: (1, 0, 0, 1) }
+  gaps = model.pieces(tile => tile.owner is none)
+  with_map(model.drawn(seed), () => {
+    for tolerance in [0.41, 0.42, 0.59, 0.75, 0.99] {
+      expected = gaps[1..]
+        .filter(gap => F64(model.area(gap)) <= tolerance * model.perimeter(gap) / 2.0)
+        .map(gap => "area {model.area(gap)} at {model.first_spot(gap)}")
+      result = run_command("in --tolerance {tolerance}")
+      expect result.exit_code == 0 and thin_gaps(result.stdout).sorted() == expected.sorted()
+    }
+  })
+}
+
+// The first is an exact tie. The diamond's limit is 1 / sqrt(2), and the last gap is
+// thin only because its island has shores.
+test "a gap is thin at its exact limit, and not a hair below" with scenarios {
+  (gap, island, enough, too_little) = each(
+    ("0,0 0.27,0.36 -0.45,0.9 -0.72,0.54", "", "0.3", "0.2{"9".repeat(99)}"),
+    (
+      "1,0 0,1 -1,0 0,-1",
+      "",
+      "0.70710678118654752440084436210484903928483593768848",
+      "0.70710678118654752440084436210484903928483593768847",
+    ),
+    (
+      "0,0 4,0 4,1.25 104,2 4,2.75 4,4 0,4",
+      "1.25,1.25 2.75,1.25 2.75,2.75 1.25,2.75",
+      "0.81",
+      "0.8",
+    ),
+  )
+  var shapes: List<Text> = ["A: {box(-200, -200, 200, 200)} / {gap}"]
+  if not island.is_empty() { shapes.push("B: {island}") }
+  with_map(shapes, () => {
+    expect run_command("in --tolerance {enough}").stdout
+      .ends_with("  {thin_warning}\n\nAdjusted within the tolerance: none\n")
+    expect run_command("in --tolerance {too_little}").stdout
+      == run_command("in").stdout + "\nAdjusted within the tolerance: none\n"
+  })
+}
+
 // Saves the table and the picture under `name`, and returns them with the result.
 fn run_saving(name: Str, options: Str, shapes: [Text]) -> (CommandResult, Text?, Text?) {
   result = run_command("- --table {name}.csv --map {name}.svg{options}", input: map_json(shapes))
@@ -721,8 +772,8 @@ test "with a tolerance, extra corners, spikes and the order still change nothing
 }
 
 // Turns a spot about the origin, and rounds it to six places.
-fn rounded(spot: Spot, angle: F64) -> Text {
-  (x, y) = (F64(spot.0), F64(spot.1))
+fn rounded(spot: Spot, angle: F64, unit: F64 = 1.0) -> Text {
+  (x, y) = (unit * F64(spot.0), unit * F64(spot.1))
   [x * angle.cos() - y * angle.sin(), x * angle.sin() + y * angle.cos()]
     .map(coordinate => coordinate.to_fixed(6))
     .join(",")
@@ -746,6 +797,33 @@ test "two units of the last place give a rounded mosaic its neighbors back" (see
     (result, table, _) = run_saving("rounded", " --tolerance 2e-6", shapes)
     expect result.exit_code == 0
     expect pairs_in(table) == pairs_in(run_saving("exact", "", model.drawn(1)).1)
+  })
+}
+
+// A and B share a border of at least 50 times D. C borders both, and has two corners a few times D
+// apart where the three meet.
+test "a long inland border that's rounded is found, or a thin gap is beside it" (seed: u64)
+    with scenarios {
+  var rng = random.new(seed)
+  with_map([], () => {
+    for _ in 0..20 {
+      (angle, shared, step) = (7.0 * rng.float(), 100 + rng.below(900), 1 + rng.below(4))
+      rings: List<(Text, List<Spot>)> = [
+        ("A", [(0, 0), (20_000, 0), (20_000, 10_000)]),
+        ("B", [(-11_000, 0), (0, -9000), (shared, 0)]),
+        ("C", [(-11_000, 0), (0, 0), (2 * step, step), (8000, 4000), (-5000, 9000)]),
+      ]
+      shapes = rings.map(((name, ring)) => {
+        "{name}: {ring.map(spot => rounded(spot, angle, unit: 1e-6)).join(" ")}"
+      })
+
+      result = run_command("- --tolerance 2e-6", input: map_json(shapes))
+      expect result.stderr.contains(" overlap near ")
+        or result.stdout.starts_with("3 districts, 3 pairs")
+        or result.stdout.lines().any(line => {
+          line.contains("beside A, B") and line.ends_with(thin_warning)
+        })
+    }
   })
 }
 

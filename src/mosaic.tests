@@ -237,6 +237,20 @@ pub fn Mosaic.area(self, piece: Set<Size>) -> Int {
   piece.size * (@slant.0 * @slant.3 - @slant.1 * @slant.2).abs()
 }
 
+// Adds up the edges between a piece's tiles and any others.
+pub fn Mosaic.perimeter(self, piece: Set<Size>) -> F64 {
+  var length = 0.0
+  for tile in piece {
+    for next in @tiles[tile].beside.filter(next => not piece.has(next)) {
+      if @tiles[tile].corners.filter(spot => @tiles[next].corners.has(spot)) is [a, b] {
+        length += @distance(a, b)
+      }
+    }
+  }
+
+  length
+}
+
 pub fn Mosaic.names(self) -> List<Text> { Set.of(@shapes.map(shape => shape.name)).keys().sorted() }
 
 pub fn Mosaic.distance(self, a: Spot, b: Spot) -> F64 {

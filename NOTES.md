@@ -29,6 +29,8 @@
     neighbors the same color gets no answer.
 13. Only the colors and their count differ from the answer without `--colors`, and the order of the
     file's rows changes no answer.
+14. With `--tolerance D`, a gap gets a warning exactly when it's thin: its area is at most D times
+    half its perimeter, islands' shores included.
 
 ## Other rules
 - Without `--tolerance`, coordinates are exact as written, so a corner that nearly lies on an edge
@@ -53,6 +55,8 @@
 - A district's figure under "Adjusted within the tolerance" is the farthest that one of its corners
   moved, or that one of its edges was from a corner that it bent through. The place is the corner
   that was moved to or bent through, and the earliest in a tie. A figure of zero isn't listed.
+- Whether a gap is thin is decided exactly, on the adjusted outlines, even if it's beside only one
+  district. The warning doesn't change the exit code.
 - Features with one name are one district, even two unrelated towns called Springfield.
 - Parts of a district that share a border are one piece, and parts that only touch are two. The
   largest piece is the main one, and the rest are detached. In a tie, the westernmost is.

@@ -131,6 +131,18 @@ a whole polygon would lose its land:
 
     borders: --tolerance would erase a piece of B at (6, 0)
 
+**A tolerance can also lose a border that's much longer than D,** where two corners are a few times D
+apart. That leaves a sliver between the two districts, so the report warns of each gap whose area is
+at most D times half its perimeter, counting the shores of any islands in it:
+
+    area 4.73e-10  at (-87.678531, 41.88914)  beside A, B, C  thin, so it may hide a border
+
+The districts beside such a gap may really be neighbors, so don't yet trust their colors or their
+groups' verdicts, even with exit code 0. Run it again with a D that's a little larger or smaller,
+such as 3e-6 or 1.5e-6 in place of 2e-6, and see whether the gap closes. If it doesn't, export the
+map with more decimal places, or look at that place and mend the outlines. **A sliver that opens onto
+the outside of the map or onto a lake isn't caught,** since it's no gap of its own.
+
 A rounded wall of 102,400 districts took 2 seconds. A tolerance about doubles a run's time, as for
 100,000 districts with 48 corners each, which took 20 seconds in place of 9. Very long slanted edges
 that lie close together cost more: 100,000 such strips, each millions of times as long as it's wide,
@@ -261,6 +273,7 @@ The rest is tested, mostly against slow models on random maps, and on a wall of 
   the report, the picture or the refusal the same, byte for byte.
 - That a tolerance merges and bends just as described, gives each district's figure and place, and
   leaves a result that extra corners, spikes and the order of the features don't change.
+- That a gap gets the warning exactly when it's thin.
 - That a run is refused if a polygon's land would vanish, and which polygon is named.
 - That each region is one whole piece or gap, which piece is the main one, and all lengths, areas
   and corner contacts.

@@ -50,6 +50,28 @@ pub fn Distance.rounded_down(self) -> Integer {
   division.quotient.sqrt().to_integer()
 }
 
+// Whether the distances add up to at least `total`. This measures them in ever finer units until
+// it's sure, which can't go on forever: a sum of roots is a fraction only if each of them is, and
+// then the first unit measures them all exactly.
+pub fn sum_reaches(parts: [Distance], total: Integer) -> Bool {
+  var units = Integer.from_int(1)
+  for divisor in Set.of(parts.map(part => part.divisor)) { units = units.mul(divisor) }
+
+  loop {
+    magnified = Distance { squared: units.mul(units), divisor: Integer.from_int(1) }
+    var shortfall = total.mul(units)
+    for part in parts {
+      shortfall = shortfall.sub(part.times(magnified).rounded_down())
+    }
+
+    if shortfall.sign() <= 0 { return true }
+
+    // Each part lost less than one unit in the rounding.
+    if shortfall.compare(Integer.from_int(parts.size)) >= 0 { return false }
+    units = units.shl(64)
+  }
+}
+
 pub spec fn Distance.is_at_most(self, other: Distance) -> Bool {
   opaque
   @squared.value() * other.divisor.value() <= other.squared.value() * @divisor.value()

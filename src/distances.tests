@@ -34,3 +34,17 @@ test "an edge is as far from a point either way round, and nearer than its ends"
   // The height times the base is twice the triangle's area.
   expect distance.times(between(a, b)).rounded_down() == geometry.doubled_area(a, b, c).abs()
 }
+
+test "thirds add up to a whole exactly" {
+  third = Distance { squared: Integer.from_int(1), divisor: Integer.from_int(9) }
+  expect sum_reaches(List.filled(3, third), Integer.from_int(1))
+  expect not sum_reaches(List.filled(5, third), Integer.from_int(2))
+}
+
+test "a sum of distances reaches its whole part, and not the next number" (spots: List<Spot>) {
+  parts = spots.map(spot => between(Point.of(0, 0), point(spot)))
+  sum = spots.sum(((x, y)) => F64(x * x + y * y).sqrt())
+  whole_part = sum.floor().to_int() else panic("the sum is small")
+  expect sum_reaches(parts, Integer.from_int(whole_part))
+  expect not sum_reaches(parts, Integer.from_int(whole_part + 1))
+}

@@ -29,6 +29,10 @@ pub data Border { from: Corner, to: Corner, left: RegionId, right: RegionId }
 
 pub data Layout { regions: List<Region>, borders: List<Border> }
 
+pub fn Layout.is_gap(self, region: RegionId) -> Bool {
+  region != outside and @regions[region].district is none
+}
+
 // Whether the borders are just those that the outlines draw, each with a length and with the right
 // district in the region on each side.
 pub spec fn Layout.is_true_to(self, map: Outlines) -> Bool {

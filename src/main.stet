@@ -9,8 +9,8 @@ import ./groups { Verdict }
 import ./listing
 import ./outlines { Number, Outlines }
 import ./picture
-import ./report
-import ./tolerance { Shift }
+import ./report { Adjustment }
+import ./tolerance
 
 // Finds which districts of a GeoJSON map share a border, and colors them so that those differ.
 data Options {
@@ -52,28 +52,28 @@ fn read_tolerance(text: Str) -> Number {
   )
 }
 
-// Returns each district's greatest shift.
-fn adjust(edit map: Outlines, limit: Number) -> List<Shift?> {
-  adjusted = tolerance.adjust(map, limit.distance(map.scale)) catch erased {
+fn adjust(edit map: Outlines, limit: Number) -> Adjustment {
+  distance = limit.distance(map.scale)
+  adjusted = tolerance.adjust(map, distance) catch erased {
     (name, place) = (map.names[erased.district], map.scale.position(map.points[erased.at].place()))
     fail Failure.bad_input("--tolerance would erase a piece of {name} at {place}")
   }
 
   map = take adjusted.map
-  adjusted.shifts
+  Adjustment { tolerance: distance, shifts: adjusted.shifts }
 }
 
-// There are shifts only if there's a tolerance.
-fn read_atlas(options: Options) -> (Atlas, List<Shift?>?, io.Stat?) {
+// There's an adjustment only if there's a tolerance.
+fn read_atlas(options: Options) -> (Atlas, Adjustment?, io.Stat?) {
   limit = options.tolerance.map(text => read_tolerance(text))
   (source, redirected) = read_source(options.outlines) catch e { fail Failure.bad_input("{e}") }
   var map = geojson.read(source, options.name) catch e {
     fail Failure.bad_input(e.public_message())
   }
 
-  shifts = limit.map(number => adjust(edit map, number))
+  adjustment = limit.map(number => adjust(edit map, number))
   found = atlas.of(map) catch e { fail Failure.bad_input(e.reason) }
-  (found, shifts, redirected)
+  (found, adjustment, redirected)
 }
 
 fn check_groups(file: cli.File?, found: Atlas) -> List<Verdict> {
@@ -163,12 +163,12 @@ fn run(options: Options) -> u8 {
   claim if fails Failure.bad_input(_) { io.save_or_print never called }
   claim never uses files except [files.read, io.save_or_print]
 
-  var (found, shifts, redirected) = read_atlas(options)
+  var (found, adjustment, redirected) = read_atlas(options)
   verdicts = check_groups(options.groups, found)
   if options.colors is some(file) { keep_colors(file, edit found) }
   check_outputs(options, redirected)
   save_outputs(options, found)
-  io.with_stdout(add => add(report.text(found, verdicts, shifts))) catch e {
+  io.with_stdout(add => add(report.text(found, verdicts, adjustment))) catch e {
     fail Failure.write_failed("{e}")
   }
 

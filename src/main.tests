@@ -746,7 +746,8 @@ test "a tolerance gives the answer for the slow model's outlines, and its figure
       (usual, some(section)) =
         report.cut_text("\nAdjusted within the tolerance:") else panic("the report has the section")
       expect section.lines()[1..].map(line => line.words().list().join(" ")) == rows
-      found.0.stdout = usual
+      found.0.stdout =
+        usual.lines().map(line => "{line.trim_suffix(thin_warning).trim_end()}\n").join("")
     }
 
     expect found == run_saving("b", "", scribbles.written(expected.shapes))

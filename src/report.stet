@@ -3,22 +3,26 @@ import csv
 import printf
 import unicode
 import ./atlas { Atlas }
+import ./distances { Distance }
+import ./gaps
 import ./groups { Verdict }
 import ./layout { RegionId }
 import ./tolerance { Shift }
 
-// `shifts` is none if no tolerance was given.
-pub fn text(found: Atlas, verdicts: [Verdict], shifts: List<Shift?>? = none) -> Text {
+// The tolerance that was given, on the map's scale, and each district's greatest shift.
+pub data Adjustment { tolerance: Distance, shifts: List<Shift?> }
+
+pub fn text(found: Atlas, verdicts: [Verdict], adjustment: Adjustment? = none) -> Text {
   var sections: List<Text> = [
     summary(found),
     section("Neighbors, with the length of each shared border", neighbor_rows(found)),
     section("Touching only at corners", corner_rows(found)),
     section("Surrounded by another district", enclave_rows(found)),
     section("Districts with detached pieces", piece_rows(found)),
-    section("Gaps that no district covers", gap_rows(found)),
+    section("Gaps that no district covers", gap_rows(found, adjustment)),
   ]
-  if shifts is some(greatest) {
-    sections.push(section("Adjusted within the tolerance", shift_rows(found, greatest)))
+  if adjustment is some(made) {
+    sections.push(section("Adjusted within the tolerance", shift_rows(found, made.shifts)))
   }
 
   if not verdicts.is_empty() {
@@ -120,14 +124,17 @@ fn piece_rows(found: Atlas) -> List<List<Text>> {
 }
 
 // A thin gap is often a corner that was rounded off an edge, which hides a pair of neighbors.
-fn gap_rows(found: Atlas) -> List<List<Text>> {
+fn gap_rows(found: Atlas, adjustment: Adjustment?) -> List<List<Text>> {
   regions = found.plan.regions
+  thin = adjustment.map(made => gaps.thin(found.plan, found.map.points, made.tolerance)) else Set()
   var rows = List<List<Text>>()
   for id, beside in layout.regions_beside(found.plan) {
-    if id == layout.outside or regions[id].district is not none { continue }
+    if not found.plan.is_gap(id) { continue }
     districts = Set.of(beside.filter_map(other => regions[other].district)).keys().sorted()
     names = districts.map(district => copy found.map.names[district])
-    rows.push(area_and_place(found, id) + ["beside {names.join(", ")}"])
+    var row = area_and_place(found, id) + ["beside {names.join(", ")}"]
+    if thin.has(id) { row.push("thin, so it may hide a border") }
+    rows.push(row)
   }
 
   rows

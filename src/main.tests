@@ -964,6 +964,30 @@ test "a faulty file of colors is refused, and nothing is saved" with scenarios {
   })
 }
 
+test "ditto marks that would hide rows are refused" with scenarios {
+  (option, lines, line) = each(
+    ("--groups", "group,district,note\nG,A,from the draft\nG,B,\"\nG,D,\"\n", 3),
+    ("--groups", "group,district\nWest,A\n\",C\n\",D\n", 3),
+    ("--colors", "district,color,note\nA,1,as in print\nB,2,as in print\nC,3,\"\nD,4,\"\n", 4),
+  )
+  with_map(terrace() + ["D: {box(3, 0, 4, 1)}"], () => {
+    scenarios.write_file("rows", lines)
+    expect run_command("in {option} rows")
+      == refusal("{option}: a cell has a line break, on line {line}")
+  })
+}
+
+test "a district's name may have a line break, and any cell may have quotes" with scenarios {
+  with_map(terrace().map(shape => shape.replace("C:", `North\nEnd:`)), () => {
+    rows = ["group,district,note", `East,B,"see ""draft"", page 2"`, `East,"North`, `End",""""`]
+    scenarios.write_file("groups", rows.join("\n"))
+    expect run_command("in --groups groups")
+      == CommandResult { stdout: run_command("in").stdout + "\nGroups:\n  East  hangs together\n" }
+    expect run_with_colors("district,color\n\"North\nEnd\",7\n").stdout
+      .contains("North\u{fffd}End  color 7")
+  })
+}
+
 test "two districts that only a tolerance makes neighbors can't share a color" with scenarios {
   with_map(["A: {box(0, 0, 1, 1)}", "B: 1.001,0 2,0 2,1 1.001,1"], () => {
     expect run_with_colors("district,color\nA,1\nB,1\n").exit_code == 0

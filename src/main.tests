@@ -1068,6 +1068,37 @@ test "only the colors change, whatever the order of the rows and the outlines" (
   })
 }
 
+// Types a header and a row for each of the districts 1 to 5, with their numbers in every column. A
+// few cells get stray quotes instead, and a few lines end in a CR alone.
+fn typed_by_hand(column: Str, edit rng: random.Rng) -> Text {
+  var header: List<Text> = [column, "district", "note"], typed = ""
+  rng.shuffle(edit header)
+  strays: List<Text> = if rng.below(2) == 0 { [`"`] } else { [`""`, `"as above`, `5"`] }
+  sloppy = rng.below(header.size)
+  for row in 0..=5 {
+    var cells = header.map(name => if row == 0 { copy name } else { "{row}" })
+    if rng.below(3) == 0 { cells[sloppy] = strays[rng.below(strays.size)] }
+    ending = if rng.below(20) == 0 { "\r" } else { ["\n", "\r\n"][rng.below(2)] }
+    typed.add(cells.join(",") + ending)
+  }
+
+  typed
+}
+
+test "every row of a hand-typed file counts, or the file is refused" (seed: u64) with scenarios {
+  var rng = random.new(seed)
+  with_map(List.filled_by(5, i => "{i + 1}: {box(i, 0, i + 1, 1)}"), () => {
+    for _ in 0..20 {
+      scenarios.write_file("groups", typed_by_hand("group", edit rng))
+      judged = run_command("in --groups groups")
+      expect judged.exit_code == 2 or judged.stdout.count("hangs together") == 5
+
+      kept = run_with_colors(typed_by_hand("color", edit rng))
+      expect kept.exit_code == 2 or colors_in(kept.stdout).values() == [1, 2, 3, 4, 5]
+    }
+  })
+}
+
 test "a damaged file is answered or refused" (position: u16, new_byte: u8?) with scenarios {
   var input = copy map_json(town()).bytes
   index = Int(position) % input.size

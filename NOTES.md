@@ -31,6 +31,8 @@
     file's rows changes no answer.
 14. With `--tolerance D`, a gap gets a warning exactly when it's thin: its area is at most D times
     half its perimeter, islands' shores included.
+15. No row of a groups or colors file is dropped silently. So a file is refused as unsound CSV if any
+    cell but a district's name has a line break.
 
 ## Other rules
 - Without `--tolerance`, coordinates are exact as written, so a corner that nearly lies on an edge
@@ -92,7 +94,9 @@
   districts. The report adds how many pieces the group's land is in.
 - Of several faults in a colors file's rows, the message gives the first in reading down. A district
   that's listed twice is met at its second row, even with the same color. Spaces around a color
-  make it faulty. A file that isn't sound CSV is refused for that first, by its line.
+  make it faulty.
+- A groups or colors file that isn't sound CSV is refused for that first, by the earliest such row.
+  A line break is an LF or a CR, and counts in the header too.
 - Neighbors with the same listed color are only looked for once every row is sound. Of several such
   pairs, the message gives the first by name, whatever the order of the rows.
 - A district that isn't listed gets a number from outside the colors file only if its neighbors have

@@ -56,6 +56,12 @@ That prints:
 It exits with 0, with 1 if a group falls apart (as one does above), with 2 for bad input or
 arguments, and with 3 if an output can't be written.
 
+A groups or colors file is refused if any cell but a district's name has a line break. To CSV, two
+ditto marks (`"`) are the ends of one such cell, which would hide the rows between them. The message
+gives the line on which the row begins:
+
+    borders: --groups: a cell has a line break, on line 3
+
 A groups file is refused if two group names differ only in spaces or capitals, since they may have
 been meant as one group:
 
@@ -266,7 +272,7 @@ them, isn't proved. The proofs above rest on these checks, and the program panic
 
 The rest is tested, mostly against slow models on random maps, and on a wall of 100,000 districts:
 
-- Reading the files.
+- Reading the files, and that a line break in a cell is refused, so that no row is hidden.
 - That a map is refused exactly when its outlines overlap or cross themselves, at a place where they
   do, and with the names of the districts at fault.
 - That extra corners along straight edges, spikes with no width and the order of the features leave

@@ -5,6 +5,7 @@ import ./atlas { Atlas }
 import ./contacts { Pair }
 import ./layout
 import ./outlines { District }
+import ./sheets
 
 // One row of the groups file. A district may be in several groups, as in rival proposals.
 data Row { group: Text, district: Text }
@@ -28,7 +29,7 @@ pub fn check(source: Str, found: Atlas) -> List<Verdict> fails BadGroups {
   }
 
   // No verdict is given on a file that spells a group's name in two ways.
-  claim if succeeds and csv.decode<Row>(source, ',') returns rows {
+  claim if succeeds and sheets.read<Row>(source) returns rows {
     every a in rows, b in rows { not look_alike(a.group, b.group) }
   }
 
@@ -106,14 +107,14 @@ proof fn stays_on_one_side(part: [Size], side: [Size], members: Set<Size>, besid
 
 fn read(source: Str, names: [Text]) -> Map<Text, Set<District>> {
   // A file is refused for these faults and no others.
-  claim if csv.decode<Row>(source, ',') returns rows {
+  claim if sheets.read<Row>(source) returns rows {
     succeeds
       == (not rows.is_empty()
         and (every row in rows { names.has(row.district) and not row.group.is_blank() })
         and every a in rows, b in rows { not look_alike(a.group, b.group) })
   }
 
-  rows = csv.decode<Row>(source, ',') catch e { fail BadGroups { reason: "{e}" } }
+  rows = sheets.read<Row>(source) catch e { fail BadGroups { reason: "{e}" } }
   if rows.is_empty() { fail BadGroups { reason: "there are no groups" } }
 
   var by_name = Map<Text, District>()

@@ -58,7 +58,7 @@ const distinct_names: List<(Text, Text)> = [
 ]
 
 fn white_space(edit rng: random.Rng) -> Text {
-  kinds = " \t\n\u{a0}\u{2003}\u{202f}\u{3000}".char_list()
+  kinds = " \t\u{2028}\u{a0}\u{2003}\u{202f}\u{3000}".char_list()
   var run = ""
   for _ in 0..=rng.below(2) { run.push_char(kinds[rng.below(kinds.size)]) }
   run

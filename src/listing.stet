@@ -1,6 +1,7 @@
 // Reads the file that lists districts with the colors that they're to keep.
 import csv
 import ./coloring { Color }
+import ./sheets
 
 // The color is text, since the CSV reader would also take " 7", "07" and "7.0" for a number.
 data Row { district: Text, color: Text }
@@ -13,7 +14,7 @@ const highest_number = 99
 // Takes CSV with the columns `district` and `color`. Returns each district's color, if it's listed.
 pub fn read(source: Str, names: [Text]) -> List<Color?> fails BadColors {
   // A file is refused for these faults and no others.
-  claim if csv.decode<Row>(source, ',') returns rows {
+  claim if sheets.read<Row>(source) returns rows {
     succeeds
       == (not rows.is_empty()
         and (every row in rows {
@@ -23,7 +24,7 @@ pub fn read(source: Str, names: [Text]) -> List<Color?> fails BadColors {
   }
 
   // A district is listed exactly when a row names it, and with that row's color.
-  claim if succeeds and csv.decode<Row>(source, ',') returns rows {
+  claim if succeeds and sheets.read<Row>(source) returns rows {
     result.size == names.size and every district, name in names {
       (result[district] is not none) == rows.any(row => row.district == name)
         and every row in rows {
@@ -32,7 +33,7 @@ pub fn read(source: Str, names: [Text]) -> List<Color?> fails BadColors {
     }
   }
 
-  rows = csv.decode<Row>(source, ',') catch e { fail BadColors { reason: "{e}" } }
+  rows = sheets.read<Row>(source) catch e { fail BadColors { reason: "{e}" } }
   if rows.is_empty() { fail BadColors { reason: "there are no rows" } }
 
   known = Set.of(names)

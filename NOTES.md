@@ -33,6 +33,8 @@
     half its perimeter, islands' shores included.
 15. No row of a groups or colors file is dropped silently. So a file is refused as unsound CSV if any
     cell but a district's name has a line break.
+16. No option's value is dropped silently. One that's given twice is refused before any file is read,
+    and the message names the first to be given again.
 
 ## Other rules
 - Without `--tolerance`, coordinates are exact as written, so a corner that nearly lies on an edge

@@ -54,7 +54,8 @@ That prints:
 | `--map FILE` | Saves the colored map as SVG |
 
 It exits with 0, with 1 if a group falls apart (as one does above), with 2 for bad input or
-arguments, and with 3 if an output can't be written.
+arguments, and with 3 if an output can't be written. An option that's given twice is refused, even
+with the same value.
 
 A groups or colors file is refused if any cell but a district's name has a line break. To CSV, two
 ditto marks (`"`) are the ends of one such cell, which would hide the rows between them. The message
@@ -291,6 +292,7 @@ The rest is tested, mostly against slow models on random maps, and on a wall of 
   all of a district's pieces and a different fill for each color number.
 - That `--colors` reuses the file's numbers and then brings in the lowest others, that the order of
   its rows changes no answer, and which row or which two neighbors a refusal names.
+- That an option that's given twice is refused.
 - That an output never replaces an input or the other output. An input that comes through a pipe
   has no name, and so isn't protected.
 - That the colors are few. The tested maps of one-piece districts take at most four, but the search

@@ -180,7 +180,14 @@ fn report_error(exit_code: u8, message: Str) -> u8 {
 }
 
 fn main() -> u8 {
-  options = cli.read<Options>("borders") catch e { return cli.report(e) }
+  options = cli.read<Options>("borders", reject_repeats: true) catch e {
+    if e.reason is :repeated {
+      return report_error(2, "{e.name} is given twice (see --help)")
+    }
+
+    return cli.report(e)
+  }
+
   run(options) catch failure {
     match failure {
       :bad_input(message) => report_error(2, message)

@@ -101,6 +101,41 @@ test "if each of two walls is the inner one for some piece, fewer regions decide
   expect surrounded(with_pond).districts == ["C in B"]
 }
 
+test "what several pieces enclose between them is shut in too" {
+  shapes: List<Text> = [
+    "B: {frame(0, 7)}",
+    "A: {frame(1, 6)}",
+    "C: {box(2, 2, 5, 5)}",
+    "A: {frame(10, 17)}",
+    "B: {box(11, 11, 16, 16)} / 13,12 14,12 14,13 15,13 15,14 14,14 14,15 13,15 13,14 12,14 12,13 13,13",
+    "B: {box(13, 13, 14, 14)}",
+  ]
+  arms = [(13, 12), (14, 13), (13, 14), (12, 13)].map(((x, y)) => "C: {box(x, y, x + 1, y + 1)}")
+
+  // With the square between C's four arms, B shuts in 7, as A does.
+  expect surrounded(shapes + arms).districts == ["C in A"]
+}
+
+test "of two rings around a piece, the outer isn't named, whoever has islands in it" (seed: u64) {
+  var rng = random.new(seed), rings = ["A", "B", "C", "D"]
+  rng.shuffle(edit rings)
+  var shapes = List.filled_by(rings.size, i => "{rings[i]}: {frame(i, 40 - i)}")
+  var core = "X: {box(4, 4, 36, 36)}"
+  for i in 0..rng.below(6) {
+    (low, high) = (5 + 6 * i, 10 + 6 * i)
+    core.add(" / {box(low, low, high, high)}")
+    for inset in 0..rng.below(3) {
+      shapes.push("{rings[rng.below(rings.size)]}: {frame(low + inset, high - inset)}")
+    }
+  }
+
+  found = surrounded(shapes + [core])
+  expect found.districts.has("X in {rings[3]}")
+  for i in 1..rings.size {
+    expect found.pieces.has("{rings[i]} {156 - 8 * i} in {rings[i - 1]}")
+  }
+}
+
 // Whether `named` is right for these pieces, by what "innermost" means and with nothing counted: it
 // shuts them all in, and no other district shuts each of them into a part of the same land.
 fn is_innermost(model: Mosaic, named: Text?, name: Str, pieces: [Set<Size>]) -> Bool {
@@ -144,7 +179,7 @@ test "no other wall stands between an enclave and the one that's named" (seed: u
 }
 
 test "a mosaic's enclaves are those that can't walk out" (seed: u64, drawing: u64) {
-  model = random_mosaic(seed)
+  model = each(random_mosaic(seed), nested_mosaic(seed))
   regions = model.regions()
   var expected = Found {}
   for name in model.names() {

@@ -214,17 +214,21 @@ pub fn Mosaic.regions(self) -> List<Set<Size>> {
     + @names().flat_map(name => @pieces(tile => tile.owner == name))
 }
 
-// Returns the wall that leaves the pieces the least room, by trying every other district. This
-// counts regions as the code does, and so also checks the choice between walls that aren't nested.
-pub fn Mosaic.tightest_wall(self, name: Str, pieces: [Set<Size>], regions: [Set<Size>]) -> Text? {
-  var walls = List<(Int, Text)>()
-  for wall in @names().filter(other => other != name) {
-    pockets = pieces.map(piece => @walk(piece.keys()[0], tile => tile.owner != wall))
-    if pockets.any(pocket => pocket.has(0)) { continue }
-    walls.push((pockets.sum(pocket => regions.count(region => pocket.has_all(region))), wall))
-  }
+// Counts the pieces and gaps that can be reached from these pieces without entering the wall, and
+// those that all of that encloses. Returns none if the outside can be reached.
+pub fn Mosaic.shut_in(self, wall: Str, pieces: [Set<Size>], regions: [Set<Size>]) -> Int? {
+  reached = pieces.flat_map(piece => @walk(piece.keys()[0], tile => tile.owner != wall).keys())
+  if reached.has(0) { return none }
 
-  walls.min()?.1
+  blocked = Set.of(reached.map(tile => copy @tiles[tile].corners))
+  open = @walk(0, tile => not blocked.has(tile.corners))
+  regions.count(region => not open.has_any(region))
+}
+
+// Returns the wall that shuts in the fewest with the pieces, by trying every other district.
+pub fn Mosaic.tightest_wall(self, name: Str, pieces: [Set<Size>], regions: [Set<Size>]) -> Text? {
+  others = @names().filter(other => other != name)
+  others.filter_map(wall => (try @shut_in(wall, pieces, regions), copy wall)).min()?.1
 }
 
 // Returns a piece's westernmost corner as it's written, and in a tie the southernmost.

@@ -35,6 +35,7 @@
     cell but a district's name has a line break.
 16. No option's value is dropped silently. One that's given twice is refused before any file is read,
     and the message names the first to be given again.
+17. Of two districts that ring a piece, one inside the other, the outer is never named for it.
 
 ## Other rules
 - Without `--tolerance`, coordinates are exact as written, so a corner that nearly lies on an edge
@@ -70,9 +71,8 @@
   district. So one on the coast isn't, even with only one neighbor, and two that share a hole are.
 - A way out may cross gaps but can't slip through a corner, so an island in a district's lake is
   surrounded. A whole district is surrounded when one other district surrounds all of its pieces.
-  Where several do, the innermost is named: the one that shuts each piece into a part of the land
-  that the others do. If there's no such one, it's the one that shuts in the fewest pieces and gaps
-  with them, and then the first by name.
+- What a district shuts in with another's several pieces includes what they enclose only together,
+  by touching at corners.
 - A ring may run either way round, and has to be closed and have at least four positions. Repeated
   corners, spikes with no width and heights are ignored. A district with no area is refused.
 - A district whose own polygons overlap is refused too, and so are a hole that's outside its own

@@ -80,6 +80,11 @@ is refused, with the place of one overlap. If two districts that you expected to
 a corner may have been rounded off a slanted edge. The report lists the sliver between them as a
 gap, but not if it opens onto the outside of the map, and one that opens onto a lake is part of it.
 
+If several districts surround a piece or a whole district, the report names the one that shuts in
+the fewest pieces and gaps with it, and then the first by name. What's shut in is all that can be
+reached from it without entering that district, and all that this encloses, even that district's own
+pieces. Each counts once.
+
 The map is taken to be flat, so lengths and areas are in the file's own unit. Project longitudes and
 latitudes first if those or the picture's proportions matter.
 
@@ -284,7 +289,8 @@ The rest is tested, mostly against slow models on random maps, and on a wall of 
 - That a run is refused if a polygon's land would vanish, and which polygon is named.
 - That each region is one whole piece or gap, which piece is the main one, and all lengths, areas
   and corner contacts.
-- That the innermost of several surrounding districts is named.
+- Which of several surrounding districts is named, and that it's never the outer of two rings around
+  a piece.
 - That group names look alike exactly when they differ only in spaces or capitals, and which two a
   refusal gives.
 - The parts that are listed for a group that falls apart, and the number of pieces of its land.

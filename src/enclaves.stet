@@ -1,9 +1,11 @@
-// Names the innermost district that surrounds each piece, and each whole district.
+// Names the district that surrounds each piece, and each whole district. Of several, that's the one
+// that shuts in the fewest pieces and gaps with it, and then the first by name.
 import ./layout { Layout, RegionId }
+import ./nesting { Nesting }
 import ./outlines { District }
 import ./pockets { Explorer, is_in_any, is_shut_in }
 
-// The innermost other district that surrounds each region, and each whole district.
+// The other district that surrounds each region, and each whole district.
 pub data Surrounders { of_region: List<District?>, of_district: List<District?> }
 
 // Whether a wall is named exactly when there is one, and is then one that does shut them in.
@@ -35,7 +37,7 @@ pub fn find(plan: Layout, pieces: [List<RegionId>]) -> Surrounders {
   proved require plan.has_pieces(pieces)
   claim result.are_right(plan, pieces)
 
-  var explorer = Explorer.new(plan)
+  var explorer = Explorer.new(plan), nest = Nesting.new(plan.regions.size)
   var of_region = List<Hold?>.filled(plan.regions.size, none)
   var of_district = List<Hold?>.filled(pieces.size, none)
   for wall, wall_pieces in pieces {
@@ -57,49 +59,23 @@ pub fn find(plan: Layout, pieces: [List<RegionId>]) -> Surrounders {
       }
     }
 
-    var rooms = Map<District, Int>()
     found = explorer.pockets(wall, wall_pieces)
-    spec before = of_region
-    for done, pocket in found {
-      invariant of_region.size == before.size and every region, hold in of_region {
-        is_updated(hold, before[region], wall, is_in_any(found[..done], region))
-      }
+    if found.is_empty() { continue }
 
-      invariant every district: District {
-        rooms.has(district) == any seen in found[..done] {
-          any region in seen { plan.owner(region) == district }
-        }
-      }
+    nest.set_wall(wall_pieces, found, explorer.beside)
+    shut_in = found.flat_map(pocket => pocket)
+    hold_all(edit of_region, shut_in, wall, region => nest.count([region]))
 
-      hold_pocket(edit of_region, edit rooms, pocket, wall, plan)
-    }
+    // Only a district whose main piece is in a pocket can have them all there.
+    held = led_by(shut_in, plan, pieces).filter(district => {
+      pieces[district].all(piece => explorer.status(piece, wall) == :closed)
+    })
 
-    // Only a district with some piece in a pocket can have them all there.
     prove every district in 0..pieces.size {
-      if are_shut_in(pieces[district], wall, plan) {
-        is_in_any(found, pieces[district][0]) and rooms.has(district)
-      }
+      held.has(district) == are_shut_in(pieces[district], wall, plan)
     }
 
-    // The wall's own pieces are closed too, but it isn't one of these.
-    prove every district, _ in rooms {
-      district < pieces.size
-        and district != wall
-        and pieces[district].size > 0
-        and every piece in pieces[district] {
-          piece < plan.regions.size
-            and (explorer.status(piece, wall) == :closed) == is_shut_in(piece, wall, plan)
-        }
-    }
-
-    rooms.retain(
-      (district, _) => pieces[district].all(piece => explorer.status(piece, wall) == :closed)
-    )
-    prove every district in 0..pieces.size {
-      rooms.has(district) == are_shut_in(pieces[district], wall, plan)
-    }
-
-    hold_districts(edit of_district, rooms, wall)
+    hold_all(edit of_district, held, wall, district => nest.count(pieces[district]))
   }
 
   Surrounders {
@@ -108,44 +84,33 @@ pub fn find(plan: Layout, pieces: [List<RegionId>]) -> Surrounders {
   }
 }
 
-// Notes the wall around a pocket's regions, and adds up the room that each district's pieces have.
-fn hold_pocket(
-  edit holds: [Hold?],
-  edit rooms: Map<District, Int>,
-  pocket: [RegionId],
-  wall: District,
-  plan: Layout,
-) {
-  claim every region, hold in holds {
-    is_updated(hold, (old holds)[region], wall, pocket.has(region))
-  }
-
+// Returns the districts whose main pieces are among these regions.
+fn led_by(regions: [RegionId], plan: Layout, pieces: [List<RegionId>]) -> List<District> {
+  proved require plan.has_pieces(pieces)
   claim every district: District {
-    rooms.has(district)
-      == ((old rooms).has(district) or any region in pocket { plan.owner(region) == district })
+    result.has(district)
+      == (district < pieces.size and pieces[district].size > 0 and regions.has(pieces[district][0]))
   }
 
-  for done, region in pocket {
-    invariant every other, hold in holds {
-      is_updated(hold, (old holds)[other], wall, pocket[..done].has(other))
-    }
-
-    tighten(edit holds[region], Hold { wall, room: pocket.size })
-    rooms.get_or_insert(plan.regions[region].district else continue, 0) += pocket.size
+  var districts = List<District>()
+  for region in regions {
+    district = plan.regions[region].district else continue
+    if pieces[district][0] == region { districts.push(district) }
   }
+
+  districts
 }
 
-fn hold_districts(edit holds: [Hold?], rooms: Map<District, Int>, wall: District) {
-  claim every district, hold in holds {
-    is_updated(hold, (old holds)[district], wall, rooms.has(district))
-  }
+// Notes the wall around each of these regions, or districts, unless a tighter one is known.
+fn hold_all(edit holds: [Hold?], held: [Size], wall: District, room: fn(Size) -> Int) {
+  claim every id, hold in holds { is_updated(hold, (old holds)[id], wall, held.has(id)) }
 
-  for district, room in rooms {
+  for done, id in held {
     invariant every other, hold in holds {
-      is_updated(hold, (old holds)[other], wall, rooms.has(other) and not _rest.has(other))
+      is_updated(hold, (old holds)[other], wall, held[..done].has(other))
     }
 
-    tighten(edit holds[district], Hold { wall, room })
+    tighten(edit holds[id], Hold { wall, room: room(id) })
   }
 }
 
@@ -153,7 +118,7 @@ spec fn is_updated(hold: Hold?, was: Hold?, wall: District, is_held: Bool) -> Bo
   if is_held { hold?.wall == wall or (was is not none and hold == was) } else { hold == was }
 }
 
-// `room` counts the regions in the pocket, so an inner wall leaves less than an outer one.
+// `room` counts all that's shut in, so an inner wall leaves less than an outer one.
 data Hold { wall: District, room: Int }
 
 fn tighten(edit tightest: Hold?, hold: Hold) {

@@ -55,7 +55,8 @@ fn depths(beside: [List<RegionId>]) -> List<Size> {
 pub type Status = unknown | closed | free
 
 pub type Explorer {
-  beside: List<List<RegionId>>,  // shallowest first, so that a search heads for the outside
+  // shallowest first, so that a search heads for the outside
+  pub readonly beside: List<List<RegionId>>,
   depths: List<Size>,
   notes: List<(District, Status)?>,  // A note about an earlier wall means nothing.
   pub readonly plan: ProofOnly<Layout>,

@@ -87,4 +87,12 @@ test "each piece that has room is labeled" {
   ]
 }
 
+// The arm runs from 22 to 612 across, and from 522 to 602 down.
+test "a piece whose only room is a thin arm is labeled there" {
+  image = draw(["Elm: 0,0 1,0 1,41 60,41 60,49 1,49 1,100 0,100"])
+  expect image.contains(`font-size="20.0">Elm</text>`)
+  expect between(image, `<text x="`, `"`).to_float() is some(x) and 50.0 < x < 580.0
+  expect between(image, `" y="`, `"`).to_float() is some(baseline) and 542.0 < baseline < 597.0
+}
+
 test "a map with no districts is a blank picture" { expect read_paths(draw([])).is_empty() }

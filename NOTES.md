@@ -36,6 +36,8 @@
 16. No option's value is dropped silently. One that's given twice is refused before any file is read,
     and the message names the first to be given again.
 17. Of two districts that ring a piece, one inside the other, the outer is never named for it.
+18. A piece is labeled in the picture if it holds an upright rectangle twice as wide and twice as high
+    as its name needs at the smallest size. A label stays inside its piece.
 
 ## Other rules
 - Without `--tolerance`, coordinates are exact as written, so a corner that nearly lies on an edge
@@ -113,4 +115,4 @@
   when two new names turn out to be one file on a disk that ignores case.
 - The program doesn't look at where its standard output goes. With `--table out > out`, the table
   replaces the report.
-- A piece is labeled in the picture if its name fits. Every district has its name as a tooltip.
+- Every district has its name as a tooltip in the picture, whether or not it's labeled.

@@ -85,6 +85,11 @@ the fewest pieces and gaps with it, and then the first by name. What's shut in i
 reached from it without entering that district, and all that this encloses, even that district's own
 pieces. Each counts once.
 
+The picture's longer side is 1,000 pixels, and its names are 7 to 20 pixels high. A piece is always
+labeled if it holds an upright rectangle twice as wide and twice as high as its name needs at 7
+pixels. That's **14 pixels high, and 9.1 wide for each letter,** so 27.3 by 14 for "Elm". A wide
+character, as in Chinese, counts as two letters. A piece with less room may get no label.
+
 The map is taken to be flat, so lengths and areas are in the file's own unit. Project longitudes and
 latitudes first if those or the picture's proportions matter.
 
@@ -296,6 +301,8 @@ The rest is tested, mostly against slow models on random maps, and on a wall of 
 - The parts that are listed for a group that falls apart, and the number of pieces of its land.
 - That the report, the table, the picture and the exit code show what was found, with one fill for
   all of a district's pieces and a different fill for each color number.
+- That a piece with room for its name is labeled, and that a label is inside its piece. That takes a
+  letter to be 0.65 as wide as it's high, since the viewer chooses the font.
 - That `--colors` reuses the file's numbers and then brings in the lowest others, that the order of
   its rows changes no answer, and which row or which two neighbors a refusal names.
 - That an option that's given twice is refused.

@@ -1,11 +1,7 @@
 # Notes
 
 ## Open questions about the spec
-- What should happen when `--colors` gives two neighbors the same color, as it may once a redrawing
-  has brought them together? The ticket says that each listed district gets its color, and doesn't
-  list this among the refusals, but rule 2 says that neighbors differ. No answer can keep both, so
-  the run is refused, and the message names the two. The other way would be to recolor one of them
-  and say so in the report, which would give up rule 12.
+None.
 
 ## Rules that must always hold
 1. Two districts are neighbors exactly when they share a border of positive length, wherever their

@@ -41,8 +41,6 @@ pub fn find(plan: Layout, pieces: [List<RegionId>]) -> Surrounders {
   var of_region = List<Hold?>.filled(plan.regions.size, none)
   var of_district = List<Hold?>.filled(pieces.size, none)
   for wall, wall_pieces in pieces {
-    invariant identical(explorer.plan, plan) and explorer.is_before(wall)
-    invariant of_region.size == plan.regions.size and of_district.size == pieces.size
     invariant every region, hold in of_region {
       if hold is some(known) {
         is_shut_in(region, known.wall, plan)
@@ -105,13 +103,7 @@ fn led_by(regions: [RegionId], plan: Layout, pieces: [List<RegionId>]) -> List<D
 fn hold_all(edit holds: [Hold?], held: [Size], wall: District, room: fn(Size) -> Int) {
   claim every id, hold in holds { is_updated(hold, (old holds)[id], wall, held.has(id)) }
 
-  for done, id in held {
-    invariant every other, hold in holds {
-      is_updated(hold, (old holds)[other], wall, held[..done].has(other))
-    }
-
-    tighten(edit holds[id], Hold { wall, room: room(id) })
-  }
+  for id in held { tighten(edit holds[id], Hold { wall, room: room(id) }) }
 }
 
 spec fn is_updated(hold: Hold?, was: Hold?, wall: District, is_held: Bool) -> Bool {

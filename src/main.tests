@@ -13,6 +13,25 @@ fn with_map(shapes: [Text], scene: fn()) {
   scenarios.run(main, autostart: false, files: [("in", map_json(shapes))], scene)
 }
 
+// Runs a test's commands on a machine that has no files.
+fn with_empty_disk(scene: fn()) { scenarios.run(main, autostart: false, scene) }
+
+// Runs the command on the map `in`, with these lines as the file of colors.
+fn run_with_colors(lines: Str, options: Str = "") -> CommandResult {
+  scenarios.write_file("colors", lines)
+  run_command("in --colors colors {options}")
+}
+
+// All that one run gives. A file is none if it wasn't saved.
+data Outputs { result: CommandResult, table: Text?, picture: Text? }
+
+// Runs the command on these shapes, and has it save the table and the picture under `name`.
+fn run_saving(name: Str, shapes: [Text], options: Str = "") -> Outputs {
+  result = run_command("- --table {name}.csv --map {name}.svg {options}", input: map_json(shapes))
+  (table, picture) = (scenarios.read_file("{name}.csv"), scenarios.read_file("{name}.svg"))
+  Outputs { result, table, picture }
+}
+
 fn refusal(message: Str) -> CommandResult {
   CommandResult { exit_code: 2, stderr: "borders: {message}\n" }
 }
@@ -299,7 +318,7 @@ test "a second groups file doesn't hide the first, or let it be overwritten" wit
 
 // The options come from the help, so a new one is tested too.
 test "any option that takes a value is refused if repeated, before a file is read" with scenarios {
-  with_map([], () => {
+  with_empty_disk(() => {
     options = run_command("--help").stdout
       .lines()
       .filter(line => line.starts_with("  --"))
@@ -391,7 +410,7 @@ test "extra corners and the order of the outlines change nothing" (seed: u64) wi
 test "extra corners and the order of the outlines don't change a refusal" (seed: u64)
     with scenarios {
   model = random_mosaic(seed)
-  with_map([], () => {
+  with_empty_disk(() => {
     for count in 1..=min(model.misfits.size, 3) {
       crowded = Mosaic { ..model, shapes: model.shapes + model.misfits[..count] }
       first = run_command("-", input: map_json(crowded.drawn(1)))
@@ -404,7 +423,7 @@ test "extra corners and the order of the outlines don't change a refusal" (seed:
 // Cutting the edges evenly puts many of the extra corners just where edges cross or touch.
 test "extra corners change nothing for scribbles, answered or not" (seed: u64) with scenarios {
   var rng = random.new(seed), shapes = List<Shape>()
-  with_map([], () => {
+  with_empty_disk(() => {
     for _ in 0..8 {
       var tried = scribbles.with_another_ring(shapes, edit rng)
       first = run_command("- --map first.svg", input: map_json(scribbles.written(tried)))
@@ -419,7 +438,7 @@ test "extra corners change nothing for scribbles, answered or not" (seed: u64) w
 
 test "spikes change nothing for scribbles and knots, answered or not" (seed: u64) with scenarios {
   var rng = random.new(seed), shapes = List<Shape>()
-  with_map([], () => {
+  with_empty_disk(() => {
     for _ in 0..8 {
       var tried = scribbles.with_another_ring(shapes, edit rng)
       if rng.below(4) == 0 {
@@ -802,12 +821,6 @@ test "a gap is thin at its exact limit, and not a hair below" with scenarios {
   })
 }
 
-// Saves the table and the picture under `name`, and returns them with the result.
-fn run_saving(name: Str, options: Str, shapes: [Text]) -> (CommandResult, Text?, Text?) {
-  result = run_command("- --table {name}.csv --map {name}.svg{options}", input: map_json(shapes))
-  (result, scenarios.read_file("{name}.csv"), scenarios.read_file("{name}.svg"))
-}
-
 test "a tolerance gives the answer for the slow model's outlines, and its figures" (seed: u64)
     with scenarios {
   smudge = random_smudge(seed)
@@ -822,24 +835,24 @@ test "a tolerance gives the answer for the slow model's outlines, and its figure
     "{name} by up to {printf.format_double((F64(dividend) / F64(divisor)).sqrt(), 'g', 6)} at {spot}"
   })
 
-  with_map([], () => {
+  with_empty_disk(() => {
     var found =
-      run_saving("a", " --tolerance {smudge.tolerance()}", scribbles.written(smudge.shapes))
-    if found.0.stderr.contains("would erase") {
-      expect found.0.exit_code == 2 and found.1 is none and found.2 is none
+      run_saving("a", scribbles.written(smudge.shapes), "--tolerance {smudge.tolerance()}")
+    if found.result.stderr.contains("would erase") {
+      expect found.result.exit_code == 2 and found.table is none and found.picture is none
       return
     }
 
-    if found.0.exit_code == 0 {
-      report = copy found.0.stdout
+    if found.result.exit_code == 0 {
+      report = copy found.result.stdout
       (usual, some(section)) =
         report.cut_text("\nAdjusted within the tolerance:") else panic("the report has the section")
       expect section.lines()[1..].map(line => line.words().list().join(" ")) == rows
-      found.0.stdout =
+      found.result.stdout =
         usual.lines().map(line => "{line.trim_suffix(thin_warning).trim_end()}\n").join("")
     }
 
-    expect found == run_saving("b", "", scribbles.written(expected.shapes))
+    expect found == run_saving("b", scribbles.written(expected.shapes))
   })
 }
 
@@ -854,10 +867,10 @@ test "with a tolerance, extra corners, spikes and the order still change nothing
     }
   }
 
-  option = " --tolerance {smudge.tolerance()}"
-  with_map([], () => {
-    expect run_saving("a", option, scribbles.written(smudge.shapes))
-      == run_saving("b", option, scribbles.written(shapes, parts: [1, 2, 20][rng.below(3)]))
+  option = "--tolerance {smudge.tolerance()}"
+  with_empty_disk(() => {
+    expect run_saving("a", scribbles.written(smudge.shapes), option)
+      == run_saving("b", scribbles.written(shapes, parts: [1, 2, 20][rng.below(3)]), option)
   })
 }
 
@@ -883,10 +896,10 @@ test "two units of the last place give a rounded mosaic its neighbors back" (see
     "{shape.name}: {rings.join(" / ")}"
   })
 
-  with_map([], () => {
-    (result, table, _) = run_saving("rounded", " --tolerance 2e-6", shapes)
-    expect result.exit_code == 0
-    expect pairs_in(table) == pairs_in(run_saving("exact", "", model.drawn(1)).1)
+  with_empty_disk(() => {
+    found = run_saving("rounded", shapes, "--tolerance 2e-6")
+    expect found.result.exit_code == 0
+    expect pairs_in(found.table) == pairs_in(run_saving("exact", model.drawn(1)).table)
   })
 }
 
@@ -895,7 +908,7 @@ test "two units of the last place give a rounded mosaic its neighbors back" (see
 test "a long inland border that's rounded is found, or a thin gap is beside it" (seed: u64)
     with scenarios {
   var rng = random.new(seed)
-  with_map([], () => {
+  with_empty_disk(() => {
     for _ in 0..20 {
       (angle, shared, step) = (7.0 * rng.float(), 100 + rng.below(900), 1 + rng.below(4))
       rings: List<(Text, List<Spot>)> = [
@@ -915,12 +928,6 @@ test "a long inland border that's rounded is found, or a thin gap is beside it" 
         })
     }
   })
-}
-
-// Runs the command on the map `in`, with these lines as the file of colors.
-fn run_with_colors(lines: Str, options: Str = "") -> CommandResult {
-  scenarios.write_file("colors", lines)
-  run_command("in --colors colors{options}")
 }
 
 test "listed districts get their colors, and the rest reuse them" with scenarios {
@@ -978,7 +985,7 @@ test "districts that touch at a corner may share a color, and groups are judged"
   ]
   with_map(shapes, () => {
     scenarios.write_file("groups", "group,district\nDiagonal,A\nDiagonal,C\n")
-    expect run_with_colors("district,color\nA,4\nC,4\n", " --groups groups") == CommandResult {
+    expect run_with_colors("district,color\nA,4\nC,4\n", "--groups groups") == CommandResult {
       exit_code: 1,
       stdout: """
         4 districts, 4 pairs of neighbors, 2 colors
@@ -1010,7 +1017,7 @@ test "colors are kept on a map that's adjusted within a tolerance" with scenario
     "Quay: 2,0 3,0 3,1 2,0.666667",
   ]
   with_map(shapes, () => {
-    result = run_with_colors("district,color\nQuay,2\nMarket,3\n", " --tolerance 0.000002")
+    result = run_with_colors("district,color\nQuay,2\nMarket,3\n", "--tolerance 0.000002")
     expect result == CommandResult {
       stdout: """
         3 districts, 3 pairs of neighbors, 3 colors
@@ -1047,7 +1054,7 @@ test "a faulty file of colors is refused, and nothing is saved" with scenarios {
     ("West,3\nNorth,3\nSouth,1\n", `the map has no district named "South"`),
   )
   with_map(three_wards(), () => {
-    expect run_with_colors("district,color\n{rows}", " --table out.csv --map out.svg")
+    expect run_with_colors("district,color\n{rows}", "--table out.csv --map out.svg")
       == refusal("--colors: {reason}")
     expect scenarios.read_file("out.csv") is none and scenarios.read_file("out.svg") is none
   })
@@ -1089,7 +1096,7 @@ test "the file of colors has to exist, and no output replaces it" with scenarios
   option = each("--table", "--map")
   with_map(terrace(), () => {
     expect run_command("in --colors colors") == refusal(`"colors": no such file or folder`)
-    expect run_with_colors("district,color\nA,1\n", " {option} ./colors")
+    expect run_with_colors("district,color\nA,1\n", "{option} ./colors")
       == refusal("./colors is named twice, and would be overwritten")
     expect scenarios.read_file("colors") == "district,color\nA,1\n"
   })
@@ -1097,7 +1104,7 @@ test "the file of colors has to exist, and no output replaces it" with scenarios
 
 test "a number has its usual fill, whichever others are in use" with scenarios {
   with_map(terrace(), () => {
-    expect run_with_colors("district,color\nA,7\nB,2\nC,99\n", " --map out").exit_code == 0
+    expect run_with_colors("district,color\nA,7\nB,2\nC,99\n", "--map out").exit_code == 0
     image = scenarios.read_file("out") else panic("the picture was saved")
     expect image.split_text(`<path fill="#`).list()[1..].map(path => copy path[..6])
       == ["62aca0", "8cc0de", "b8be8d"]
@@ -1130,30 +1137,32 @@ expect without_colors("1 district, 0 pairs of neighbors, 1 color\n\nNeighbors:\n
 test "only the colors change, whatever the order of the rows and the outlines" (seed: u64)
     with scenarios {
   model = random_mosaic(seed)
-  with_map(model.drawn(1), () => {
-    usual = run_saving("usual", "", model.drawn(1))
+  with_empty_disk(() => {
+    usual = run_saving("usual", model.drawn(1))
 
     // Each district's number is taken from a range that none of its neighbors uses.
     var rng = random.new(seed), listed = List<(Text, Int)>()
-    for name, was in colors_in(usual.0.stdout) {
+    for name, was in colors_in(usual.result.stdout) {
       if listed.is_empty() or rng.below(2) == 0 { listed.push((name, 3 * was - rng.below(3))) }
     }
 
     var rows = listed.map(((name, number)) => "{name},{number}\n")
     if rows.is_empty() { return }
     scenarios.write_file("colors", "district,color\n" + rows.join(""))
-    kept = run_saving("kept", " --colors colors", model.drawn(1))
-    colors = colors_in(kept.0.stdout)
-    expect kept.0.exit_code == 0 and listed.all(((name, number)) => colors[name] == number)
-    expect kept.0.stdout.lines()[0]
+    kept = run_saving("kept", model.drawn(1), "--colors colors")
+    colors = colors_in(kept.result.stdout)
+    expect kept.result.exit_code == 0 and listed.all(((name, number)) => colors[name] == number)
+    expect kept.result.stdout.lines()[0]
       .ends_with(", {Set.of(colors.values()).size.with_noun("color", "colors")}")
 
-    expect without_colors(kept.0.stdout) == without_colors(usual.0.stdout) and kept.1 == usual.1
-    expect kept.2.map(image => without_colors(image)) == usual.2.map(image => without_colors(image))
+    expect without_colors(kept.result.stdout) == without_colors(usual.result.stdout)
+      and kept.table == usual.table
+    expect kept.picture.map(image => without_colors(image))
+      == usual.picture.map(image => without_colors(image))
 
     rng.shuffle(edit rows)
     scenarios.write_file("colors", "district,color\n" + rows.join(""))
-    expect run_saving("shuffled", " --colors colors", model.drawn(2)) == kept
+    expect run_saving("shuffled", model.drawn(2), "--colors colors") == kept
   })
 }
 
@@ -1192,7 +1201,7 @@ test "a damaged file is answered or refused" (position: u16, new_byte: u8?) with
   var input = copy map_json(town()).bytes
   index = Int(position) % input.size
   if new_byte is some(byte) { input[index] = byte } else { input.truncate(index) }
-  with_map([], () => {
+  with_empty_disk(() => {
     scenarios.write_file("in", input)
     result = run_command("in")
     expect result.exit_code == if result.stdout.is_empty() { 2 } else { 0 }

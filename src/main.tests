@@ -9,40 +9,63 @@ import ./scribbles
 import ./smudges { random_smudge }
 
 // Runs a test's commands on a machine that has these shapes in the file `in`.
-fn with_map(shapes: [Text], scene: fn()) {
+pub fn with_map(shapes: [Text], scene: fn()) {
   scenarios.run(main, autostart: false, files: [("in", map_json(shapes))], scene)
 }
 
 // Runs a test's commands on a machine that has no files.
-fn with_empty_disk(scene: fn()) { scenarios.run(main, autostart: false, scene) }
+pub fn with_empty_disk(scene: fn()) { scenarios.run(main, autostart: false, scene) }
 
 // Runs the command on the map `in`, with these lines as the file of colors.
-fn run_with_colors(lines: Str, options: Str = "") -> CommandResult {
+pub fn run_with_colors(lines: Str, options: Str = "") -> CommandResult {
   scenarios.write_file("colors", lines)
   run_command("in --colors colors {options}")
 }
 
 // All that one run gives. A file is none if it wasn't saved.
-data Outputs { result: CommandResult, table: Text?, picture: Text? }
+pub data Outputs { result: CommandResult, table: Text?, picture: Text? }
 
 // Runs the command on these shapes, and has it save the table and the picture under `name`.
-fn run_saving(name: Str, shapes: [Text], options: Str = "") -> Outputs {
+pub fn run_saving(name: Str, shapes: [Text], options: Str = "") -> Outputs {
   result = run_command("- --table {name}.csv --map {name}.svg {options}", input: map_json(shapes))
   (table, picture) = (scenarios.read_file("{name}.csv"), scenarios.read_file("{name}.svg"))
   Outputs { result, table, picture }
 }
 
-fn refusal(message: Str) -> CommandResult {
+pub fn refusal(message: Str) -> CommandResult {
   CommandResult { exit_code: 2, stderr: "borders: {message}\n" }
 }
 
-fn town() -> List<Text> {
+// Returns the color that a report gives each district. Each name has to be one word.
+pub fn colors_in(report: Str) -> Map<Text, Int> {
+  Map.of_pairs(report.lines().filter_map(line => {
+    [name, "color", number, ..] = line.words().list() else return none
+    (copy name, try number.to_int())
+  }))
+}
+
+pub const no_findings = """
+  Surrounded by another district: none
+
+  Districts with detached pieces: none
+
+  Gaps that no district covers: none
+  """
+
+pub const thin_warning = "thin, so it may hide a border"
+
+pub fn town() -> List<Text> {
   [
     "North: {box(0, 2, 6, 4)}",
     "West: {box(0, 0, 2, 2)}",
     "East: 2,0 6,0 6,2 2,2",
     "Spit: 6,4 8,5 7,6",
   ]
+}
+
+// A and C touch only through B.
+pub fn terrace() -> List<Text> {
+  ["A: {box(0, 0, 1, 1)}", "B: {box(1, 0, 2, 1)}", "C: {box(2, 0, 3, 1)}"]
 }
 
 test "the report on a small town" with scenarios {
@@ -171,100 +194,6 @@ test "a sliver that's open to the outside of the map isn't a gap" with scenarios
     report = run_command("in").stdout
     expect report.starts_with("2 districts, 0 pairs of neighbors")
     expect report.ends_with("Gaps that no district covers: none\n")
-  })
-}
-
-test "groups are judged, and one that falls apart sets the exit code" with scenarios {
-  with_map(town() + ["West: {box(-2, 0, -1, 1)}"], () => {
-    good = "district,group\nNorth,Upper\nEast,Upper\nWest,Lower\nEast,Lower\n"
-    scenarios.write_file("groups", good)
-    expect run_command("in --groups groups").exit_code == 0
-
-    scenarios.write_file("groups", good + "Spit,Shore\nNorth,Shore\nEast,Shore\n")
-    result = run_command("in --groups groups")
-    expect result.exit_code == 1 and result.stdout.ends_with("""
-      Groups:
-        Upper  hangs together
-        Lower  hangs together, but its land is in 2 pieces
-        Shore  falls into 2 parts: East, North | Spit
-
-      """)
-
-    scenarios.write_file("groups", "district,group\nSpit,Shore\nNorth,Shore\nEast,Alone\n")
-    expect run_command("in --groups groups").exit_code == 1
-    expect run_command("in --groups missing") == refusal(`"missing": no such file or folder`)
-
-    scenarios.write_file("groups", good + "Sprit,Shore\n")
-    expect run_command("in --groups groups")
-      == refusal(`--groups: the map has no district named "Sprit"`)
-  })
-}
-
-// A and C touch only through B.
-fn terrace() -> List<Text> {
-  ["A: {box(0, 0, 1, 1)}", "B: {box(1, 0, 2, 1)}", "C: {box(2, 0, 3, 1)}"]
-}
-
-test "group names that look alike are refused, and nothing is saved" with scenarios {
-  (rows, names) = each(
-    ("Center,A\nCenter ,C\n", `"Center" and "Center "`),
-    ("Center,A\ncenter,B\n", `"Center" and "center"`),
-    ("Île Nord,A\nSud,B\nSud,C\n\tîle  nord,C\n", "\"Île Nord\" and \"\tîle  nord\""),
-    ("Plan 1,A\nPlan\u{a0}1,C\n", "\"Plan 1\" and \"Plan\u{a0}1\""),
-    ("up,A\ndown ,B\nDown,C\nUp,C\n", `"down " and "Down"`),
-  )
-  with_map(terrace(), () => {
-    scenarios.write_file("groups", "group,district\n{rows}")
-    expect run_command("in --groups groups --table out.csv --map out.svg")
-      == refusal("--groups: {names} differ only in spaces or capitals")
-    expect scenarios.read_file("out.csv") is none and scenarios.read_file("out.svg") is none
-  })
-}
-
-test "other group names are judged, and shown as they're written" with scenarios {
-  with_map(terrace(), () => {
-    scenarios.write_file("groups", "group,district\nCenter ,A\nCenter ,C\n")
-    expect run_command("in --groups groups") == CommandResult {
-      exit_code: 1,
-      stdout: run_command("in").stdout + "\nGroups:\n  Center   falls into 2 parts: A | C\n",
-    }
-
-    scenarios.write_file("groups", "group,district\nNorth East,A\nNortheast,C\n1,A\n01,C\n")
-    result = run_command("in --groups groups")
-    expect result.exit_code == 0 and result.stdout.ends_with("""
-      Groups:
-        North East  hangs together
-        Northeast   hangs together
-        1           hangs together
-        01          hangs together
-
-      """)
-  })
-}
-
-test "capitals are paired one for one, so Straße and STRASSE are two groups" with scenarios {
-  with_map(terrace(), () => {
-    scenarios.write_file("groups", "group,district\nStraße,A\nSTRASSE,C\n")
-    expect run_command("in --groups groups").stdout
-      .ends_with("Groups:\n  Straße   hangs together\n  STRASSE  hangs together\n")
-  })
-}
-
-test "districts whose names look alike are still different districts" with scenarios {
-  shapes: List<Text> = [
-    "North: {box(0, 0, 1, 1)}",
-    "north: {box(1, 0, 2, 1)}",
-    "North : {box(2, 0, 3, 1)}",
-  ]
-  with_map(shapes, () => {
-    scenarios.write_file("groups", "group,district\nG,North\nG,North \n")
-    result = run_command("in --groups groups")
-    expect result.exit_code == 1 and result.stdout.starts_with("3 districts, 2 pairs")
-    expect result.stdout.ends_with("Groups:\n  G  falls into 2 parts: North | North \n")
-
-    scenarios.write_file("groups", "group,district\nG,NORTH\n")
-    expect run_command("in --groups groups")
-      == refusal(`--groups: the map has no district named "NORTH"`)
   })
 }
 
@@ -490,14 +419,6 @@ test "a crossing's place doesn't depend on the digits that other corners have" w
   })
 }
 
-const no_findings = """
-  Surrounded by another district: none
-
-  Districts with detached pieces: none
-
-  Gaps that no district covers: none
-  """
-
 test "with a tolerance, an edge bends through corners that were rounded off it" with scenarios {
   with_map(["A: 0,0 3,1 0,1", "B: 1,0 2,0 2,0.666666 1,0.333333"], () => {
     expect run_command("in --tolerance 0.000001") == CommandResult {
@@ -712,8 +633,6 @@ test "a shift whose square is too small for a float is still shown" with scenari
       .ends_with("  A  by up to 1e-199  at (1, 0)\n")
   })
 }
-
-const thin_warning = "thin, so it may hide a border"
 
 // Before the rounding, A and B shared a border of 0.00055.
 test "a gap that a tolerance leaves in place of a long border is called thin" with scenarios {
@@ -1060,30 +979,6 @@ test "a faulty file of colors is refused, and nothing is saved" with scenarios {
   })
 }
 
-test "ditto marks that would hide rows are refused" with scenarios {
-  (option, lines, line) = each(
-    ("--groups", "group,district,note\nG,A,from the draft\nG,B,\"\nG,D,\"\n", 3),
-    ("--groups", "group,district\nWest,A\n\",C\n\",D\n", 3),
-    ("--colors", "district,color,note\nA,1,as in print\nB,2,as in print\nC,3,\"\nD,4,\"\n", 4),
-  )
-  with_map(terrace() + ["D: {box(3, 0, 4, 1)}"], () => {
-    scenarios.write_file("rows", lines)
-    expect run_command("in {option} rows")
-      == refusal("{option}: a cell has a line break, on line {line}")
-  })
-}
-
-test "a district's name may have a line break, and any cell may have quotes" with scenarios {
-  with_map(terrace().map(shape => shape.replace("C:", `North\nEnd:`)), () => {
-    rows = ["group,district,note", `East,B,"see ""draft"", page 2"`, `East,"North`, `End",""""`]
-    scenarios.write_file("groups", rows.join("\n"))
-    expect run_command("in --groups groups")
-      == CommandResult { stdout: run_command("in").stdout + "\nGroups:\n  East  hangs together\n" }
-    expect run_with_colors("district,color\n\"North\nEnd\",7\n").stdout
-      .contains("North\u{fffd}End  color 7")
-  })
-}
-
 test "two districts that only a tolerance makes neighbors can't share a color" with scenarios {
   with_map(["A: {box(0, 0, 1, 1)}", "B: 1.001,0 2,0 2,1 1.001,1"], () => {
     expect run_with_colors("district,color\nA,1\nB,1\n").exit_code == 0
@@ -1109,14 +1004,6 @@ test "a number has its usual fill, whichever others are in use" with scenarios {
     expect image.split_text(`<path fill="#`).list()[1..].map(path => copy path[..6])
       == ["62aca0", "8cc0de", "b8be8d"]
   })
-}
-
-// Returns the color that a report gives each district. Each name has to be one word.
-fn colors_in(report: Str) -> Map<Text, Int> {
-  Map.of_pairs(report.lines().filter_map(line => {
-    [name, "color", number, ..] = line.words().list() else return none
-    (copy name, try number.to_int())
-  }))
 }
 
 // Returns the words on each line of a report or a picture, without the colors, their count and
@@ -1163,37 +1050,6 @@ test "only the colors change, whatever the order of the rows and the outlines" (
     rng.shuffle(edit rows)
     scenarios.write_file("colors", "district,color\n" + rows.join(""))
     expect run_saving("shuffled", model.drawn(2), "--colors colors") == kept
-  })
-}
-
-// Types a header and a row for each of the districts 1 to 5, with their numbers in every column. A
-// few cells get stray quotes instead, and a few lines end in a CR alone.
-fn typed_by_hand(column: Str, edit rng: random.Rng) -> Text {
-  var header: List<Text> = [column, "district", "note"], typed = ""
-  rng.shuffle(edit header)
-  strays: List<Text> = if rng.below(2) == 0 { [`"`] } else { [`""`, `"as above`, `5"`] }
-  sloppy = rng.below(header.size)
-  for row in 0..=5 {
-    var cells = header.map(name => if row == 0 { copy name } else { "{row}" })
-    if rng.below(3) == 0 { cells[sloppy] = strays[rng.below(strays.size)] }
-    ending = if rng.below(20) == 0 { "\r" } else { ["\n", "\r\n"][rng.below(2)] }
-    typed.add(cells.join(",") + ending)
-  }
-
-  typed
-}
-
-test "every row of a hand-typed file counts, or the file is refused" (seed: u64) with scenarios {
-  var rng = random.new(seed)
-  with_map(List.filled_by(5, i => "{i + 1}: {box(i, 0, i + 1, 1)}"), () => {
-    for _ in 0..20 {
-      scenarios.write_file("groups", typed_by_hand("group", edit rng))
-      judged = run_command("in --groups groups")
-      expect judged.exit_code == 2 or judged.stdout.count("hangs together") == 5
-
-      kept = run_with_colors(typed_by_hand("color", edit rng))
-      expect kept.exit_code == 2 or colors_in(kept.stdout).values() == [1, 2, 3, 4, 5]
-    }
   })
 }
 

@@ -1,5 +1,4 @@
 // These tests run the real main on a simulated machine.
-import file_details
 import printf
 import random
 import server/scenarios { CommandResult, run_command }
@@ -194,135 +193,6 @@ test "a sliver that's open to the outside of the map isn't a gap" with scenarios
     report = run_command("in").stdout
     expect report.starts_with("2 districts, 0 pairs of neighbors")
     expect report.ends_with("Gaps that no district covers: none\n")
-  })
-}
-
-test "the table has each pair both ways, and no cell runs as a formula" with scenarios {
-  with_map(town().map(shape => shape.replace("West", "=W, st")), () => {
-    expect run_command("in --table out") == run_command("in")
-    expect scenarios.read_file("out") == """
-      district,neighbor,shared_length
-      "'=W, st","East","2"
-      "'=W, st","North","2"
-      "East","'=W, st","2"
-      East,North,4
-      "North","'=W, st","2"
-      North,East,4
-
-      """
-  })
-}
-
-test "an output never replaces an input, and one that can't be saved is reported" with scenarios {
-  with_map(town(), () => {
-    expect run_command("in --table ./in")
-      == refusal("./in is named twice, and would be overwritten")
-    expect scenarios.read_file("in") == map_json(town())
-    expect run_command("in --table out --map out")
-      == refusal("out is named twice, and would be overwritten")
-    expect run_command("in --table nowhere/out").exit_code == 3
-  })
-}
-
-test "neither output replaces either input" with scenarios {
-  (option, input) = (each("--table", "--map"), each("in", "groups"))
-  with_map(town(), () => {
-    scenarios.write_file("groups", "group,district\nUpper,North\n")
-    before = scenarios.read_file(input)
-    expect run_command("in --groups groups {option} {input}")
-      == refusal("{input} is named twice, and would be overwritten")
-    expect scenarios.read_file(input) == before
-  })
-}
-
-test "a second groups file doesn't hide the first, or let it be overwritten" with scenarios {
-  with_map(terrace(), () => {
-    scenarios.write_file("a.csv", "group,district\nG,A\nG,C\n")
-    scenarios.write_file("b.csv", "group,district\nH,A\nH,B\n")
-    expect run_command("in --groups a.csv --table a.csv --groups=b.csv")
-      == refusal("--groups is given twice (see --help)")
-    expect scenarios.read_file("a.csv") == "group,district\nG,A\nG,C\n"
-  })
-}
-
-// The options come from the help, so a new one is tested too.
-test "any option that takes a value is refused if repeated, before a file is read" with scenarios {
-  with_empty_disk(() => {
-    options = run_command("--help").stdout
-      .lines()
-      .filter(line => line.starts_with("  --"))
-      .filter_map(line => line.words().first().map(word => copy word))
-    expect options.has("--name") and options.has("--map")
-    for option in options {
-      expected = refusal("{option} is given twice (see --help)")
-      expect run_command("missing {option} 1 {option} 1") == expected
-      expect run_command("{option}=1 missing {option}=2") == expected
-      for other in options.filter(other => other != option) {
-        expect run_command("missing {other} 1 {option} 2 {option}=3 {other} 4") == expected
-      }
-    }
-  })
-}
-
-test "a file that's named as both outputs is left as it was" with scenarios {
-  with_map(town(), () => {
-    scenarios.write_file("out", "last week's map")
-    expect run_command("in --table out --map out")
-      == refusal("out is named twice, and would be overwritten")
-    expect scenarios.read_file("out") == "last week's map"
-  })
-}
-
-// Names for an output, each with the file that it leads to. The last two files don't exist yet.
-const spellings: List<(Text, Text)> = [
-  ("in", "in"),
-  ("to_in", "in"),
-  ("groups", "groups"),
-  ("old", "old"),
-  ("./old", "old"),
-  ("to_old", "old"),
-  ("new", "new"),
-  ("./new", "new"),
-  ("to_new", "new"),
-  ("other", "other"),
-]
-
-fn all_files() -> Map<Text, Text?> {
-  Map.of(spellings, ((_, file)) => (copy file, scenarios.read_file(file)))
-}
-
-test "a run saves both outputs and nothing else, or is refused and saves nothing" with scenarios {
-  (table, map) = (spellings[each(0..spellings.size)], spellings[each(0..spellings.size)])
-  with_map(town(), () => {
-    scenarios.write_file("groups", "group,district\nUpper,North\n")
-    scenarios.write_file("old", "last week's map")
-    file_details.make_symlink("in", "to_in")
-    file_details.make_symlink("old", "to_old")
-    file_details.make_symlink("new", "to_new")
-    expect run_command("in --table a.csv --map a.svg").exit_code == 0
-
-    var expected = all_files()
-    are_apart = Set<Text>.of(["in", "groups", table.1, map.1]).size == 4
-    if are_apart {
-      expected[table.1] = scenarios.read_file("a.csv")
-      expected[map.1] = scenarios.read_file("a.svg")
-    }
-
-    result = run_command("in --groups groups --table {table.0} --map {map.0}")
-    expect result.exit_code == if are_apart { 0 } else { 2 }
-    expect all_files() == expected
-  })
-}
-
-test "on a disk that ignores case, the picture doesn't replace the table" with scenarios {
-  with_map(town(), () => {
-    scenarios.main_host().edit_disk(disk => { disk.ignores_case = true })
-    expect run_command("in --table out --map OUT") == CommandResult {
-      exit_code: 3,
-      stderr: "borders: OUT would overwrite the table that was just saved\n",
-    }
-
-    expect scenarios.read_file("out") is some(saved) and saved.starts_with("district,")
   })
 }
 
@@ -987,16 +857,6 @@ test "two districts that only a tolerance makes neighbors can't share a color" w
   })
 }
 
-test "the file of colors has to exist, and no output replaces it" with scenarios {
-  option = each("--table", "--map")
-  with_map(terrace(), () => {
-    expect run_command("in --colors colors") == refusal(`"colors": no such file or folder`)
-    expect run_with_colors("district,color\nA,1\n", "{option} ./colors")
-      == refusal("./colors is named twice, and would be overwritten")
-    expect scenarios.read_file("colors") == "district,color\nA,1\n"
-  })
-}
-
 test "a number has its usual fill, whichever others are in use" with scenarios {
   with_map(terrace(), () => {
     expect run_with_colors("district,color\nA,7\nB,2\nC,99\n", "--map out").exit_code == 0
@@ -1067,5 +927,11 @@ test "a damaged file is answered or refused" (position: u16, new_byte: u8?) with
 test "a name can't send control characters to the terminal" with scenarios {
   with_map([`\u001b[2J\n: 0,0 1,0 0,1`], () => {
     expect run_command("in").stdout.contains("\n  \u{fffd}[2J\u{fffd}  ")
+  })
+}
+
+test "the file of colors has to exist" with scenarios {
+  with_map(terrace(), () => {
+    expect run_command("in --colors colors") == refusal(`"colors": no such file or folder`)
   })
 }

@@ -111,6 +111,37 @@ test "districts that touch at a corner may share a color, and groups are judged"
   })
 }
 
+test "an island may have the color of the shore across its lake" with scenarios {
+  shapes: List<Text> = [
+    "Shore: {box(0, 0, 9, 9)} / {box(2, 2, 7, 7)}",
+    "Isle: {box(4, 4, 5, 5)}",
+    "Pier: {box(9, 3, 11, 4)}",
+  ]
+  with_map(shapes, () => {
+    expect run_with_colors("district,color\nShore,5\nIsle,5\nPier,2\n") == CommandResult {
+      stdout: """
+        3 districts, 1 pair of neighbors, 2 colors
+
+        Neighbors, with the length of each shared border:
+          Isle   color 5  none
+          Pier   color 2  Shore (1)
+          Shore  color 5  Pier (1)
+
+        Touching only at corners: none
+
+        Surrounded by another district:
+          Isle  inside Shore
+
+        Districts with detached pieces: none
+
+        Gaps that no district covers:
+          area 24  at (2, 2)  beside Isle, Shore
+
+        """,
+    }
+  })
+}
+
 test "only the colors change, whatever the order of the rows and the outlines" (seed: u64)
     with scenarios {
   model = random_mosaic(seed)
@@ -177,6 +208,13 @@ test "two districts that only a tolerance makes neighbors can't share a color" w
     expect run_with_colors("district,color\nA,1\nB,1\n").exit_code == 0
     expect run_command("in --colors colors --tolerance 0.01")
       == refusal("--colors: A and B are neighbors, so they can't both have color 1")
+  })
+}
+
+test "of several pairs of neighbors with one color, the first by name is given" with scenarios {
+  with_map(terrace(), () => {
+    expect run_with_colors("district,color\nC,4\nB,4\nA,4\n")
+      == refusal("--colors: A and B are neighbors, so they can't both have color 4")
   })
 }
 

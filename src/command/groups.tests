@@ -1,7 +1,15 @@
 // Tests of --groups.
 import server/scenarios { CommandResult, run_command }
-import ../main { refusal, terrace, town, with_map }
+import ../main { refusal, terrace, town, with_empty_disk, with_map }
 import ../samples { box }
+
+// A feature whose property `ward` is a number.
+fn ward(number: Int, polygons: Str) -> Text {
+  """
+    \{"type": "Feature", "properties": \{"ward": {number}},
+    "geometry": \{"type": "MultiPolygon", "coordinates": [{polygons}]}}
+    """
+}
 
 test "groups are judged, and one that falls apart sets the exit code" with scenarios {
   with_map(town() + ["West: {box(-2, 0, -1, 1)}"], () => {
@@ -26,6 +34,43 @@ test "groups are judged, and one that falls apart sets the exit code" with scena
     scenarios.write_file("groups", good + "Sprit,Shore\n")
     expect run_command("in --groups groups")
       == refusal(`--groups: the map has no district named "Sprit"`)
+  })
+}
+
+test "districts may be named by numbers, and be in several groups" with scenarios {
+  features = [
+    ward(10, "[[[3,0],[6,0],[6,2],[3,2],[3,0]]],[[[8,0],[9,0],[9,1],[8,1],[8,0]]]"),
+    ward(2, "[[[0,0],[3,0],[3,2],[0,2],[0,0]]]"),
+    ward(1, "[[[0,2],[6,2],[6,3],[0,3],[0,2]]]"),
+  ]
+  input = `{"type":"FeatureCollection","features":[` + features.join(",") + "]}"
+  with_empty_disk(() => {
+    scenarios.write_file("groups", "district,group\n10,South\n2,South\n2,All\n1,All\n10,All\n")
+    expect run_command("- --name ward --groups groups", input: input) == CommandResult {
+      stdout: """
+        3 districts, 3 pairs of neighbors, 3 colors
+
+        Neighbors, with the length of each shared border:
+          1   color 2  2 (3), 10 (3)
+          2   color 1  1 (3), 10 (2)
+          10  color 3  1 (3), 2 (2)
+
+        Touching only at corners: none
+
+        Surrounded by another district: none
+
+        Districts with detached pieces:
+          10  main      area 6  at (3, 0)
+          10  detached  area 1  at (8, 0)
+
+        Gaps that no district covers: none
+
+        Groups:
+          South  hangs together, but its land is in 2 pieces
+          All    hangs together, but its land is in 2 pieces
+
+        """,
+    }
   })
 }
 

@@ -1,7 +1,7 @@
 // Tests of --table and --map: what's saved, and what's never overwritten.
 import file_details
 import server/scenarios { CommandResult, run_command }
-import ../main { refusal, town, with_map }
+import ../main { refusal, terrace, town, with_map }
 
 // Names for an output, each with the file that it leads to. The last two files don't exist yet.
 const spellings: List<(Text, Text)> = [
@@ -37,8 +37,12 @@ test "the table has each pair both ways, and no cell runs as a formula" with sce
   })
 }
 
-test "an output that can't be saved is reported" with scenarios {
-  with_map(town(), () => { expect run_command("in --table nowhere/out").exit_code == 3 })
+test "an output that can't be saved is reported, and there's no report" with scenarios {
+  option = each("--table", "--map")
+  with_map(terrace(), () => {
+    result = run_command("in {option} nowhere/out")
+    expect result.exit_code == 3 and result.stdout.is_empty() and result.stderr.contains("nowhere")
+  })
 }
 
 test "neither output replaces any input" with scenarios {

@@ -1,12 +1,11 @@
 // A mosaic's edges have just four slopes, so these tests draw at any angle.
 import random { Rng }
-import ./geojson
 import ./mosaic { Spot }
-import ./samples { map_json }
+import ./samples { atlas_of }
 
-fn atlas_of(rings: [List<Spot>]) -> Atlas {
-  shapes = List.filled_by(rings.size, i => "{i}: {rings[i].map(((x, y)) => "{x},{y}").join(" ")}")
-  of(geojson.read(map_json(shapes), "name"))
+// Each ring is a district, which is named by its position.
+fn numbered(rings: [List<Spot>]) -> List<Text> {
+  List.filled_by(rings.size, i => "{i}: {rings[i].map(((x, y)) => "{x},{y}").join(" ")}")
 }
 
 fn scribble(corners: Size, edit rng: Rng) -> List<Spot> {
@@ -43,11 +42,11 @@ test "triangles overlap, border or touch as each pair does by itself" (seed: u64
     if triangles.all(other => are_apart(triangle, other, 0)) {
       triangles.push(triangle)
     } else if attempt % 20 == 0 {
-      expect atlas_of(triangles + [triangle]) fails BadMap { .. }
+      expect atlas_of(numbered(triangles + [triangle])) fails BadMap { .. }
     }
   }
 
-  found = atlas_of(triangles)
+  found = atlas_of(numbered(triangles))
   for j, later in triangles {
     for i, earlier in triangles[..j] {
       are_neighbors = share_a_border(earlier, later)
@@ -64,7 +63,7 @@ test "a scribble is refused, or has the area that its corners give" (seed: u64) 
     ring = scribble(3 + rng.below(6), edit rng)
     doubled_area =
       List.filled_by(ring.size - 1, i => turn(ring[0], ring[i], ring[i + 1])).sum().abs()
-    found = atlas_of([copy ring]) catch BadMap(_) { continue }
+    found = atlas_of(numbered([copy ring])) catch BadMap(_) { continue }
     areas = found.pieces[0].filter_map(piece => found.plan.regions[piece].doubled_area.to_int())
     expect areas.all(area => area > 0) and areas.sum() == doubled_area
   }

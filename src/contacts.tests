@@ -1,12 +1,11 @@
-import ./geojson
 import ./geometry { Point }
 import ./mosaic { random_mosaic }
-import ./samples { box, map_json }
+import ./samples { box, outlines_of }
 
 data Found { lengths: Map<Text, F64>, corners: Map<Text, Point> }
 
 fn find(shapes: [Text]) -> Found {
-  map = geojson.read(map_json(shapes), "name")
+  map = outlines_of(shapes)
   plan = layout.of(map)
   lengths = neighbors(map, plan)
   Found {

@@ -1,13 +1,12 @@
 import random
-import ./geojson
 import ./mosaic { Mosaic, nested_mosaic, random_mosaic }
-import ./samples { box, map_json }
+import ./samples { box, outlines_of }
 
 // Sorted lines such as "B in A" for the districts, and "B 4 in A" for the pieces, with their areas.
 data Found { districts: List<Text> = [], pieces: List<Text> = [] }
 
 fn surrounded(shapes: [Text]) -> Found {
-  map = geojson.read(map_json(shapes), "name")
+  map = outlines_of(shapes)
   plan = layout.of(map)
   surrounders = find(plan, layout.pieces(plan, map.names.size))
   var found = Found {}
@@ -154,7 +153,7 @@ fn is_innermost(model: Mosaic, named: Text?, name: Str, pieces: [Set<Size>]) -> 
 
 test "no other wall stands between an enclave and the one that's named" (seed: u64) {
   model = if seed % 4 == 0 { random_mosaic(seed) } else { nested_mosaic(seed) }
-  map = geojson.read(map_json(model.drawn(seed)), "name")
+  map = outlines_of(model.drawn(seed))
   plan = layout.of(map)
   regions = layout.pieces(plan, map.names.size)
   found = find(plan, regions)

@@ -1,7 +1,5 @@
 import ./geometry { Point }
-import ./samples { map_json }
-
-fn read_shapes(shapes: [Text]) -> Outlines { read(map_json(shapes), "name") }
+import ./samples { map_json, outlines_of }
 
 fn refusal(source: Str) -> Text {
   _ = read(source, "name") catch e { return "{e.path}: {e.reason}" }
@@ -9,7 +7,7 @@ fn refusal(source: Str) -> Text {
 }
 
 test "corners are scaled to whole numbers, sorted and shared" {
-  map = read_shapes(["B: 1.5,0 -2,0.25 0,1e1", "A: 15e-1,-0.0 0,10.00,7 3,3"])
+  map = outlines_of(["B: 1.5,0 -2,0.25 0,1e1", "A: 15e-1,-0.0 0,10.00,7 3,3"])
   expect map.scale.places == 2 and map.names == ["A", "B"]
   expect map.points == [Point.of(-200, 25), Point.of(0, 1000), Point.of(150, 0), Point.of(300, 300)]
   expect map.rings == [
@@ -19,12 +17,12 @@ test "corners are scaled to whole numbers, sorted and shared" {
 }
 
 test "numbers that are one float stay apart" {
-  expect read_shapes(["A: 0,0 0.1,0 0.1000000000000000000000001,0"]).points.size == 3
+  expect outlines_of(["A: 0,0 0.1,0 0.1000000000000000000000001,0"]).points.size == 3
 }
 
 test "names are sorted for people, and features with one name are one district" {
   names = ["Ward 10", "ward 3", "Ward 2", "Ward 10", "Alder"]
-  map = read_shapes(names.map(name => "{name}: 0,0 1,0 0,1"))
+  map = outlines_of(names.map(name => "{name}: 0,0 1,0 0,1"))
   expect map.names == ["Alder", "Ward 2", "ward 3", "Ward 10"]
   expect map.rings.map(ring => ring.district) == [3, 2, 1, 3, 0]
 }

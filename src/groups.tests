@@ -1,9 +1,6 @@
 import random
-import ./geojson
 import ./mosaic { random_mosaic }
-import ./samples { box, map_json }
-
-fn atlas_of(shapes: [Text]) -> Atlas { atlas.of(geojson.read(map_json(shapes), "name")) }
+import ./samples { atlas_of, box }
 
 fn one_group(names: [Text], found: Atlas) -> Verdict {
   check("group,district\n" + names.map(name => "g,{name}\n").join(""), found)[0]

@@ -1,15 +1,14 @@
 import random
 import ./contacts
-import ./geojson
 import ./mosaic { Mosaic, Shape, random_mosaic }
-import ./samples { box, map_json }
+import ./samples { box, outlines_of }
 import ./scribbles
 
-fn lay_out(shapes: [Text]) -> Layout { of(geojson.read(map_json(shapes), "name")) }
+fn lay_out(shapes: [Text]) -> Layout { of(outlines_of(shapes)) }
 
 // Lists each region but the outside, with its area, as in "A 4, gap 0.5".
 fn regions(shapes: [Text]) -> Text {
-  map = geojson.read(map_json(shapes), "name")
+  map = outlines_of(shapes)
   of(map).regions[1..]
     .map(region => {
       name = if region.district is some(district) { copy map.names[district] } else { "gap" }
@@ -175,7 +174,7 @@ test "scribbles are refused only if they overlap, with a true place and true nam
   for _ in 0..20 {
     var tried = scribbles.with_another_ring(shapes, edit rng)
     if rng.below(2) == 0 { tried = scribbles.with_another_ring(tried, edit rng) }
-    map = geojson.read(map_json(scribbles.written(tried)), "name")
+    map = outlines_of(scribbles.written(tried))
     plan = of(map) catch Overlap { near, first, second } {
       [x, y] = [near.x, near.y].filter_map(scaled => scaled.divide_to_float(near.divisor))
         else panic("both are small")

@@ -1,8 +1,7 @@
-import ./geojson
 import ./mosaic { random_mosaic }
-import ./samples { box, map_json }
+import ./samples { atlas_of, box }
 
-fn draw(shapes: [Text]) -> Text { svg(atlas.of(geojson.read(map_json(shapes), "name"))) }
+fn draw(shapes: [Text]) -> Text { svg(atlas_of(shapes)) }
 
 fn between(text: Str, before: Str, after: Str) -> Str {
   rest = text.cut_text(before).1 else panic("the SVG has no {before}")

@@ -1,13 +1,10 @@
 // Compares the report and the table with what a mosaic's tiles say, row by row.
-import ./geojson
 import ./mosaic { Mosaic, Spot, nested_mosaic, random_mosaic }
-import ./samples { map_json }
+import ./samples { atlas_of }
 
 fn either_mosaic(seed: u64) -> Mosaic {
   if seed % 4 == 0 { nested_mosaic(seed) } else { random_mosaic(seed) }
 }
-
-fn atlas_of(model: Mosaic) -> Atlas { atlas.of(geojson.read(map_json(model.drawn(1)), "name")) }
 
 // Returns a section's rows, with single spaces between their words.
 fn rows_under(title: Str, report: Str) -> List<Text> {
@@ -39,7 +36,7 @@ fn located(model: Mosaic, piece: Set<Size>) -> Text {
 
 test "the report and the table list a mosaic's neighbors, in different colors" (seed: u64) {
   model = either_mosaic(seed)
-  found = atlas_of(model)
+  found = atlas_of(model.drawn(1))
   report = text(found, [])
   rows = rows_under("Neighbors", report)
   colors = rows.filter_map(row => row.words().get(2)?.to_int())
@@ -76,7 +73,7 @@ test "the report lists a mosaic's corner contacts, each at its first point" (see
     }
   }
 
-  expect rows_under("Touching", text(atlas_of(model), [])) == expected
+  expect rows_under("Touching", text(atlas_of(model.drawn(1)), [])) == expected
 }
 
 test "the report lists a mosaic's enclaves and detached pieces" (seed: u64) {
@@ -99,7 +96,7 @@ test "the report lists a mosaic's enclaves and detached pieces" (seed: u64) {
     }
   }
 
-  report = text(atlas_of(model), [])
+  report = text(atlas_of(model.drawn(1)), [])
   expect rows_under("Surrounded", report) == enclaves
 
   // Two pieces may have the same area and first corner, so their walls are compared in any order.
@@ -118,5 +115,5 @@ test "the report lists a mosaic's gaps, with the districts beside each" (seed: u
     "{located(model, gap)} beside {Set.of(owners).keys().sorted().join(", ")}"
   })
 
-  expect rows_under("Gaps", text(atlas_of(model), [])).sorted() == expected.sorted()
+  expect rows_under("Gaps", text(atlas_of(model.drawn(1)), [])).sorted() == expected.sorted()
 }

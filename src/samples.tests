@@ -1,4 +1,7 @@
-// Helpers that write small maps as GeoJSON.
+// Helpers that write small maps as GeoJSON, and read them as the program does.
+import ./atlas { Atlas }
+import ./geojson
+import ./outlines { Outlines }
 
 // Takes "0,0 1,0 1,1", and closes the ring.
 fn ring_json(corners: Str) -> Text {
@@ -22,6 +25,10 @@ pub fn map_json(shapes: [Text]) -> Text {
   features = shapes.map(shape => feature_json(shape)).join(",")
   `{"type":"FeatureCollection","features":[` + features + "]}"
 }
+
+pub fn outlines_of(shapes: [Text]) -> Outlines { geojson.read(map_json(shapes), "name") }
+
+pub fn atlas_of(shapes: [Text]) -> Atlas { atlas.of(outlines_of(shapes)) }
 
 pub fn box(west: Int, south: Int, east: Int, north: Int) -> Text {
   "{west},{south} {east},{south} {east},{north} {west},{north}"

@@ -1,10 +1,9 @@
-import ./geojson
 import ./geometry { Point }
-import ./samples { box, map_json }
+import ./samples { box, outlines_of }
 
 // Describes each stretch as in "0,0 1,0 A|-", with its left side first, and sorts the lines.
 fn describe(shapes: [Text]) -> List<Text> {
-  map = geojson.read(map_json(shapes), "name")
+  map = outlines_of(shapes)
   find(map)
     .map(stretch => {
       (from, to) = (map.points[stretch.from], map.points[stretch.to])

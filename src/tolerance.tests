@@ -1,13 +1,12 @@
 import big { Integer }
-import ./geojson
 import ./mosaic { Spot }
 import ./outlines { Number }
-import ./samples { box, map_json }
+import ./samples { box, outlines_of }
 import ./scribbles
 import ./smudges { corners_of, random_smudge }
 
 fn adjusted(shapes: [Text], halves: Int) -> Adjusted {
-  map = geojson.read(map_json(shapes), "name")
+  map = outlines_of(shapes)
   adjust(map, Number { digits: Integer.from_int(5 * halves), exponent: -1 }.distance(map.scale))
 }
 
@@ -44,7 +43,7 @@ test "a spike's tip and a point along an edge aren't corners" {
 // Returns the district and the place that a refusal gives, as in "A at (0, 0)".
 fn erased(shapes: [Text], halves: Int) -> Text? {
   _ = adjusted(shapes, halves) catch Erased { district, at } {
-    map = geojson.read(map_json(shapes), "name")
+    map = outlines_of(shapes)
     return "{map.names[district]} at {map.scale.position(map.points[at].place())}"
   }
 

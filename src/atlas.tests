@@ -1,7 +1,7 @@
 // A mosaic's edges have just four slopes, so these tests draw at any angle.
 import random { Rng }
-import ./mosaic { Spot }
 import ./samples { atlas_of }
+import ./spots { Spot, edges, turn }
 
 // Each ring is a district, which is named by its position.
 fn numbered(rings: [List<Spot>]) -> List<Text> {
@@ -10,12 +10,6 @@ fn numbered(rings: [List<Spot>]) -> List<Text> {
 
 fn scribble(corners: Size, edit rng: Rng) -> List<Spot> {
   List<Spot>.filled_by(corners, _ => (rng.below(7), rng.below(7)))
-}
-
-fn turn(a: Spot, b: Spot, c: Spot) -> Int { (b.0 - a.0) * (c.1 - a.1) - (b.1 - a.1) * (c.0 - a.0) }
-
-fn edges(triangle: [Spot]) -> List<(Spot, Spot)> {
-  List.filled_by(3, i => (triangle[i], triangle[(i + 1) % 3]))
 }
 
 // Two counterclockwise triangles are apart if one is wholly beyond an edge of the other. With a

@@ -46,10 +46,9 @@ test "a mosaic's contacts are those of the model's tiles" (seed: u64, drawing: u
     for other in model.tiles {
       second = other.owner else continue
       if first >= second { continue }
-      common = tile.corners.filter(spot => other.corners.has(spot))
-      if common.size > 0 { touching.add(first + second) }
-      if common is [a, b] {
-        lengths.get_or_insert(first + second, 0.0) += model.distance(a, b)
+      if tile.corners.any(spot => other.corners.has(spot)) { touching.add(first + second) }
+      if model.edge_length(tile, other) is some(length) {
+        lengths.get_or_insert(first + second, 0.0) += length
       }
     }
   }

@@ -1,7 +1,8 @@
-type Near = Int where -6 <= it <= 6
-type Spot = (Near, Near)
+import ./geometry { point }
 
-fn point(spot: Spot) -> Point { Point.of(spot.0, spot.1) }
+// Spots that are drawn from so few often coincide, or are in line.
+type Near = Int where -6 <= it <= 6
+type NearSpot = (Near, Near)
 
 fn whole(length: Int) -> Distance { between(Point.of(0, 0), Point.of(length, 0)) }
 
@@ -22,9 +23,9 @@ test "a point is measured to an edge only if it's between the ends" {
 }
 
 test "an edge is as far from a point either way round, and nearer than its ends" (
-  from: Spot,
-  to: Spot,
-  spot: Spot,
+  from: NearSpot,
+  to: NearSpot,
+  spot: NearSpot,
 ) {
   (a, b, c) = (point(from), point(to), point(spot))
   expect to_inside_of(a, b, c) == to_inside_of(b, a, c)
@@ -41,7 +42,7 @@ test "thirds add up to a whole exactly" {
   expect not sum_reaches(List.filled(5, third), Integer.from_int(2))
 }
 
-test "a sum of distances reaches its whole part, and not the next number" (spots: List<Spot>) {
+test "a sum of distances reaches its whole part, and not the next number" (spots: List<NearSpot>) {
   parts = spots.map(spot => between(Point.of(0, 0), point(spot)))
   sum = spots.sum(((x, y)) => F64(x * x + y * y).sqrt())
   whole_part = sum.floor().to_int() else panic("the sum is small")

@@ -1,7 +1,6 @@
-type Near = Int where -4 <= it <= 4
-type Spot = (Near, Near)
+import ./spots { Spot }
 
-fn point(spot: Spot) -> Point { Point.of(spot.0, spot.1) }
+pub fn point(spot: Spot) -> Point { Point.of(spot.0, spot.1) }
 
 test "a point that floats would put on a line is beside it" {
   x = each(1 << 60, (1 << 62) - 2, 1 << 62, Int.max_value() - 1)

@@ -1,8 +1,10 @@
 import random { Rng }
+import ./spots
+
+fn ring(corners: [(F64, F64)]) -> List<Edge> { spots.edges(corners.map(((x, y)) => vec2(x, y))) }
 
 fn square(low: F64, high: F64) -> List<Edge> {
-  corners = [vec2(low, low), vec2(high, low), vec2(high, high), vec2(low, high)]
-  List.filled_by(4, i => (corners[i], corners[(i + 1) % 4]))
+  ring([(low, low), (high, low), (high, high), (low, high)])
 }
 
 test "a name goes in the middle of a square" {
@@ -10,8 +12,7 @@ test "a name goes in the middle of a square" {
 }
 
 test "a long name stays near the middle of a shape that tapers" {
-  corners = [vec2(0.0, 0.0), vec2(300.0, 0.0), vec2(260.0, 200.0), vec2(40.0, 200.0)]
-  edges = List.filled_by(4, i => (corners[i], corners[(i + 1) % 4]))
+  edges = ring([(0.0, 0.0), (300.0, 0.0), (260.0, 200.0), (40.0, 200.0)])
   expect place(edges, 12) is some(label) and label.center == vec2(150.0, 100.0)
 }
 
@@ -23,11 +24,6 @@ test "a name keeps out of a hole" {
 test "a long name shrinks, and is left out when it couldn't be read" {
   expect place(square(0.0, 100.0), 10) is some(label) and 10.0 < label.size < 11.0
   expect place(square(0.0, 100.0), 30) is none
-}
-
-fn ring(corners: [(F64, F64)]) -> List<Edge> {
-  points = corners.map(((x, y)) => vec2(x, y))
-  List.filled_by(points.size, i => (points[i], points[(i + 1) % points.size]))
 }
 
 // Whether the shape holds the label's box, with the letters 0.65 as wide as they're high. No edge

@@ -1,7 +1,5 @@
-type Near = Int where -4 <= it <= 4
-type Spot = (Near, Near)
-
-fn point(spot: Spot) -> Point { Point.of(spot.0, spot.1) }
+import ./geometry { point }
+import ./spots { Spot, turn }
 
 fn line(a: Point, b: Point) -> Line {
   if a.is_before(b) { Line.through(a, b) } else { Line.through(b, a) }
@@ -20,7 +18,7 @@ test "two edges have the same Line exactly when they lie on one line" {
 
   for (a, b, first) in edges {
     for (c, d, second) in edges {
-      is_in_line = [c, d].all(p => (b.0 - a.0) * (p.1 - a.1) == (b.1 - a.1) * (p.0 - a.0))
+      is_in_line = [c, d].all(p => turn(a, b, p) == 0)
       expect (first == second) == is_in_line
     }
   }

@@ -1,7 +1,7 @@
 // What the tests in command/ share. They run the real main on a simulated machine.
 import server/scenarios { CommandResult, run_command }
-import ./mosaic { Spot }
 import ./samples { box, map_json }
+import ./spots { Spot }
 
 // Runs a test's commands on a machine that has these shapes in the file `in`.
 pub fn with_map(shapes: [Text], scene: fn()) {

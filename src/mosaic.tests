@@ -4,10 +4,9 @@
 // whole tiles, so the model can answer by walking from tile to tile, and never looks at an
 // outline's edges. The program only gets the outlines, whose long edges run beside short ones.
 import random { Rng }
+import ./spots { Spot, edges }
 
 // Squares are 2 wide, so that their centers are whole numbers too.
-pub type Spot = (Int, Int)
-
 pub data Tile { corners: List<Spot>, beside: List<Size> = [], owner: Text? = none }
 
 // A convex outline that runs counterclockwise, and then its hole, if it has one.
@@ -99,10 +98,6 @@ fn empty_tiles(squares: Int) -> List<Tile> {
   }
 
   tiles
-}
-
-fn edges(ring: [Spot]) -> List<(Spot, Spot)> {
-  List.filled_by(ring.size, i => (ring[i], ring[(i + 1) % ring.size]))
 }
 
 // Returns a box, a frame, a diamond or a triangle.
@@ -241,14 +236,19 @@ pub fn Mosaic.area(self, piece: Set<Size>) -> Int {
   piece.size * (@slant.0 * @slant.3 - @slant.1 * @slant.2).abs()
 }
 
+// Returns the length of the edge between two tiles as it's written, or none if they share no edge.
+pub fn Mosaic.edge_length(self, tile: Tile, other: Tile) -> F64? {
+  [a, b] = tile.corners.filter(spot => other.corners.has(spot)) else return none
+  (dx, dy) = @slanted((b.0 - a.0, b.1 - a.1))
+  F64(dx * dx + dy * dy).sqrt()
+}
+
 // Adds up the edges between a piece's tiles and any others.
 pub fn Mosaic.perimeter(self, piece: Set<Size>) -> F64 {
   var length = 0.0
   for tile in piece {
     for next in @tiles[tile].beside.filter(next => not piece.has(next)) {
-      if @tiles[tile].corners.filter(spot => @tiles[next].corners.has(spot)) is [a, b] {
-        length += @distance(a, b)
-      }
+      length += @edge_length(@tiles[tile], @tiles[next]) else panic("they're side by side")
     }
   }
 
@@ -256,8 +256,3 @@ pub fn Mosaic.perimeter(self, piece: Set<Size>) -> F64 {
 }
 
 pub fn Mosaic.names(self) -> List<Text> { Set.of(@shapes.map(shape => shape.name)).keys().sorted() }
-
-pub fn Mosaic.distance(self, a: Spot, b: Spot) -> F64 {
-  (dx, dy) = @slanted((b.0 - a.0, b.1 - a.1))
-  F64(dx * dx + dy * dy).sqrt()
-}

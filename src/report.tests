@@ -1,6 +1,7 @@
 // Compares the report and the table with what a mosaic's tiles say, row by row.
-import ./mosaic { Mosaic, Spot, nested_mosaic, random_mosaic }
+import ./mosaic { Mosaic, nested_mosaic, random_mosaic }
 import ./samples { atlas_of }
+import ./spots { Spot }
 
 fn either_mosaic(seed: u64) -> Mosaic {
   if seed % 4 == 0 { nested_mosaic(seed) } else { random_mosaic(seed) }
@@ -16,9 +17,7 @@ fn shared_length(model: Mosaic, name: Str, other: Str) -> F64 {
   var length = 0.0
   for tile in model.tiles.filter(tile => tile.owner == name) {
     for next in tile.beside.filter(next => model.tiles[next].owner == other) {
-      if tile.corners.filter(spot => model.tiles[next].corners.has(spot)) is [a, b] {
-        length += model.distance(a, b)
-      }
+      length += model.edge_length(tile, model.tiles[next]) else panic("they're side by side")
     }
   }
 

@@ -1,7 +1,8 @@
 // Random outlines at any angle, which may cross, double back and overlap, and a slow model of them
 // that shares nothing with the program. It counts how often each ring winds around a sample point.
 import random { Rng }
-import ./mosaic { Shape, Spot }
+import ./mosaic { Shape }
+import ./spots { Spot, edges }
 
 // Corners are on a small grid, so they often coincide. Nothing is then as thin as `hair`.
 const grid = 5
@@ -68,17 +69,14 @@ pub fn written(shapes: [Shape], parts: Int = 1) -> List<Text> {
   })
 }
 
-fn edges(ring: [Spot]) -> List<(Spot, Spot)> {
-  List.filled_by(ring.size, i => (ring[i], ring[(i + 1) % ring.size]))
-}
-
 fn all_edges(shapes: [Shape]) -> List<(Spot, Spot)> {
   shapes.flat_map(shape => shape.rings.flat_map(ring => edges(ring))).filter(((a, b)) => a != b)
 }
 
 fn sample(spot: Spot) -> Sample { (F64(spot.0), F64(spot.1)) }
 
-fn turn(a: Spot, b: Spot, at: Sample) -> F64 {
+// Above zero if the sample is on the left of the line from `a` to `b`, and below if on its right.
+fn leftness(a: Spot, b: Spot, at: Sample) -> F64 {
   F64(b.0 - a.0) * (at.1 - F64(a.1)) - F64(b.1 - a.1) * (at.0 - F64(a.0))
 }
 
@@ -87,8 +85,8 @@ fn winding(ring: [Spot], at: Sample) -> Int {
   var count = 0, area = 0
   for (a, b) in edges(ring) {
     area += a.0 * b.1 - b.0 * a.1
-    if F64(a.1) <= at.1 < F64(b.1) and turn(a, b, at) > 0.0 { count += 1 }
-    if F64(b.1) <= at.1 < F64(a.1) and turn(a, b, at) < 0.0 { count -= 1 }
+    if F64(a.1) <= at.1 < F64(b.1) and leftness(a, b, at) > 0.0 { count += 1 }
+    if F64(b.1) <= at.1 < F64(a.1) and leftness(a, b, at) < 0.0 { count -= 1 }
   }
 
   if area > 0 { count } else { -count }
@@ -113,7 +111,7 @@ pub fn has_overlap(shapes: [Shape]) -> Bool {
   var cuts = all_edges(shapes).map(((a, _)) => F64(a.0))
   for (a, b) in slanted {
     for (c, d) in slanted {
-      (at_a, at_b) = (turn(c, d, sample(a)), turn(c, d, sample(b)))
+      (at_a, at_b) = (leftness(c, d, sample(a)), leftness(c, d, sample(b)))
       if at_a > 0.0 and at_b < 0.0 {
         cuts.push((F64(b.0) * at_a - F64(a.0) * at_b) / (at_a - at_b))
       }
@@ -170,9 +168,9 @@ pub fn has_knot_at(shapes: [Shape], place: Sample) -> Bool {
     var directions = Set<Spot>()
     for i, (a, b) in sides {
       onward = sample(sides[(i + 1) % sides.size].1)
-      if sample(b) == place and turn(a, b, onward) != 0.0 { return false }
+      if sample(b) == place and leftness(a, b, onward) != 0.0 { return false }
       (from, to, steps) = (min(a, b), max(a, b), (b.0 - a.0).gcd(b.1 - a.1))
-      if turn(a, b, place).abs() < hair and F64(from.0) <= place.0 <= F64(to.0) {
+      if leftness(a, b, place).abs() < hair and F64(from.0) <= place.0 <= F64(to.0) {
         directions.add(((to.0 - from.0) / steps, (to.1 - from.1) / steps))
       }
     }

@@ -1,8 +1,10 @@
 // Maps whose corners are a little off, and a slow model of adjusting them that shares nothing with
-// the program. It follows the ticket's words, and compares everything with everything.
+// the program. It follows the two steps under "Rounded maps" in README.md, with the ties that
+// NOTES.md gives, and compares everything with everything.
 import random { Rng }
-import ./mosaic { Shape, Spot, random_mosaic }
+import ./mosaic { Shape, random_mosaic }
 import ./scribbles
+import ./spots { Spot, turn }
 
 // The tolerance is `halves` / 2, so it may have more places than the coordinates.
 pub data Smudge { shapes: List<Shape>, halves: Int }
@@ -41,8 +43,6 @@ fn is_less(a: Square, b: Square) -> Bool { a.0 * b.1 < b.0 * a.1 }
 fn Smudge.allows(self, square: Square) -> Bool { not is_less((@halves * @halves, 4), square) }
 
 fn dot(a: Spot, b: Spot, c: Spot) -> Int { (b.0 - a.0) * (c.0 - a.0) + (b.1 - a.1) * (c.1 - a.1) }
-
-fn turn(a: Spot, b: Spot, c: Spot) -> Int { (b.0 - a.0) * (c.1 - a.1) - (b.1 - a.1) * (c.0 - a.0) }
 
 fn apart(a: Spot, b: Spot) -> Square { (dot(a, b, b), 1) }
 

@@ -1,9 +1,9 @@
 import big { Integer }
-import ./mosaic { Spot }
 import ./outlines { Number }
 import ./samples { box, outlines_of }
 import ./scribbles
 import ./smudges { corners_of, random_smudge }
+import ./spots { Spot }
 
 fn adjusted(shapes: [Text], halves: Int) -> Adjusted {
   map = outlines_of(shapes)

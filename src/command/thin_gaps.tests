@@ -2,8 +2,9 @@
 import random
 import server/scenarios { CommandResult, run_command }
 import ../main { rounded, thin_warning, with_empty_disk, with_map }
-import ../mosaic { Mosaic, Spot, random_mosaic }
+import ../mosaic { Mosaic, random_mosaic }
 import ../samples { box, map_json }
+import ../spots { Spot }
 
 // Returns the lines of a report's gaps that have the warning, up to the districts beside each.
 fn thin_gaps(report: Str) -> List<Text> {

@@ -2,19 +2,23 @@
 import ./coloring { Clash, Color }
 import ./contacts { Pair }
 import ./enclaves { Surrounders }
+import ./gaps
 import ./layout { Layout, RegionId }
 import ./meaning
 import ./outlines { Corner, District, Outlines }
 import ./stretches { Overlap }
+import ./tolerance { Adjustment }
 
 pub type Atlas {
   pub readonly map: Outlines,
+  pub readonly adjustment: Adjustment?,  // how the map was adjusted, if there's a tolerance
   pub readonly plan: Layout,
   pub readonly neighbors: Map<Pair, F64>,
   pub readonly corner_contacts: Map<Pair, Corner>,
   pub readonly pieces: List<List<RegionId>>,  // for each district, with its main piece first
   pub readonly surrounders: Surrounders,
-  pub readonly colors: List<Color>,  // one for each district
+  pub readonly thin_gaps: Set<RegionId>,  // empty if there's no tolerance
+  pub readonly colors: List<Color>,       // one for each district
 }
   claim @colors.size == @map.names.size
 
@@ -55,8 +59,11 @@ pub type Atlas {
 // Why a map's outlines can't be trusted, in words for the user.
 pub data BadMap { reason: Text }
 
-pub fn of(take map: Outlines) -> Atlas fails BadMap {
-  claim if succeeds { identical(result.map, old map) }
+// With an adjustment, `map` has to be the outlines as that left them.
+pub fn of(take map: Outlines, take adjustment: Adjustment? = none) -> Atlas fails BadMap {
+  claim if succeeds {
+    identical(result.map, old map) and result.adjustment == old adjustment
+  }
 
   plan = layout.of(map) catch overlap { fail BadMap { reason: describe(overlap, map) } }
   pieces = layout.pieces(plan, map.names.size)
@@ -73,8 +80,19 @@ pub fn of(take map: Outlines) -> Atlas fails BadMap {
 
   corner_contacts = contacts.corner_contacts(plan, neighbors)
   surrounders = enclaves.find(plan, pieces)
+  thin_gaps = adjustment.map(made => gaps.thin(plan, map.points, made.tolerance)) else Set()
   colors = coloring.color(map.names.size, neighbors.keys())
-  Atlas { map, plan, neighbors, corner_contacts, pieces, surrounders, colors }
+  Atlas {
+    map,
+    adjustment,
+    plan,
+    neighbors,
+    corner_contacts,
+    pieces,
+    surrounders,
+    thin_gaps,
+    colors,
+  }
 }
 
 // Colors the map again, and gives each district that's listed with a color that one.

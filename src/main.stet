@@ -9,8 +9,8 @@ import ./groups { Verdict }
 import ./listing
 import ./outlines { Number, Outlines }
 import ./picture
-import ./report { Adjustment }
-import ./tolerance
+import ./report
+import ./tolerance { Adjustment }
 
 // Finds which districts of a GeoJSON map share a border, and colors them so that those differ.
 data Options {
@@ -44,7 +44,12 @@ fn read_source(outlines: cli.FileOrDash) -> (List<u8>, io.Stat?) {
   (io.reader_or_stdin(outlines.path()).read_all(), none)
 }
 
-fn read_tolerance(text: Str) -> Number {
+// Takes the source so as to free it, since it may be very large.
+fn parse_outlines(take source: List<u8>, name_property: Str) -> Outlines {
+  geojson.read(source, name_property) catch e { fail Failure.bad_input(e.public_message()) }
+}
+
+fn parse_tolerance(text: Str) -> Number {
   if geojson.parse_number(text) is some(number) and number.digits.sign() > 0 { return number }
   fail Failure.bad_input(
     "--tolerance must be a number above zero, such as 0.002 or 2e-6, "
@@ -53,27 +58,15 @@ fn read_tolerance(text: Str) -> Number {
 }
 
 fn adjust(edit map: Outlines, limit: Number) -> Adjustment {
-  distance = limit.distance(map.scale)
-  adjusted = tolerance.adjust(map, distance) catch erased {
+  tolerance.adjust(edit map, limit.distance(map.scale)) catch erased {
     (name, place) = (map.names[erased.district], map.scale.position(map.points[erased.at].place()))
     fail Failure.bad_input("--tolerance would erase a piece of {name} at {place}")
   }
-
-  map = take adjusted.map
-  Adjustment { tolerance: distance, shifts: adjusted.shifts }
 }
 
-// There's an adjustment only if there's a tolerance.
-fn read_atlas(options: Options) -> (Atlas, Adjustment?, io.Stat?) {
-  limit = options.tolerance.map(text => read_tolerance(text))
-  (source, redirected) = read_source(options.outlines) catch e { fail Failure.bad_input("{e}") }
-  var map = geojson.read(source, options.name) catch e {
-    fail Failure.bad_input(e.public_message())
-  }
-
+fn build_atlas(take map: Outlines, limit: Number?) -> Atlas {
   adjustment = limit.map(number => adjust(edit map, number))
-  found = atlas.of(map) catch e { fail Failure.bad_input(e.reason) }
-  (found, adjustment, redirected)
+  atlas.of(map, adjustment) catch e { fail Failure.bad_input(e.reason) }
 }
 
 fn check_groups(file: cli.File?, found: Atlas) -> List<Verdict> {
@@ -163,12 +156,14 @@ fn run(options: Options) -> u8 {
   claim if fails Failure.bad_input(_) { io.save_or_print never called }
   claim never uses files except [files.read, io.save_or_print]
 
-  var (found, adjustment, redirected) = read_atlas(options)
+  limit = options.tolerance.map(text => parse_tolerance(text))
+  (source, redirected) = read_source(options.outlines) catch e { fail Failure.bad_input("{e}") }
+  var found = build_atlas(parse_outlines(source, options.name), limit)
   verdicts = check_groups(options.groups, found)
   if options.colors is some(file) { keep_colors(file, edit found) }
   check_outputs(options, redirected)
   save_outputs(options, found)
-  io.with_stdout(add => add(report.text(found, verdicts, adjustment))) catch e {
+  io.with_stdout(add => add(report.text(found, verdicts))) catch e {
     fail Failure.write_failed("{e}")
   }
 

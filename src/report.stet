@@ -3,25 +3,20 @@ import csv
 import printf
 import unicode
 import ./atlas { Atlas }
-import ./distances { Distance }
-import ./gaps
 import ./groups { Verdict }
 import ./layout { RegionId }
 import ./tolerance { Shift }
 
-// The tolerance that was given, on the map's scale, and each district's greatest shift.
-pub data Adjustment { tolerance: Distance, shifts: List<Shift?> }
-
-pub fn text(found: Atlas, verdicts: [Verdict], adjustment: Adjustment? = none) -> Text {
+pub fn text(found: Atlas, verdicts: [Verdict]) -> Text {
   var sections: List<Text> = [
     summary(found),
     section("Neighbors, with the length of each shared border", neighbor_rows(found)),
     section("Touching only at corners", corner_rows(found)),
     section("Surrounded by another district", enclave_rows(found)),
     section("Districts with detached pieces", piece_rows(found)),
-    section("Gaps that no district covers", gap_rows(found, adjustment)),
+    section("Gaps that no district covers", gap_rows(found)),
   ]
-  if adjustment is some(made) {
+  if found.adjustment is some(made) {
     sections.push(section("Adjusted within the tolerance", shift_rows(found, made.shifts)))
   }
 
@@ -123,17 +118,15 @@ fn piece_rows(found: Atlas) -> List<List<Text>> {
   rows
 }
 
-// A thin gap is often a corner that was rounded off an edge, which hides a pair of neighbors.
-fn gap_rows(found: Atlas, adjustment: Adjustment?) -> List<List<Text>> {
+fn gap_rows(found: Atlas) -> List<List<Text>> {
   regions = found.plan.regions
-  thin = adjustment.map(made => gaps.thin(found.plan, found.map.points, made.tolerance)) else Set()
   var rows = List<List<Text>>()
   for id, beside in layout.regions_beside(found.plan) {
     if not found.plan.is_gap(id) { continue }
     districts = Set.of(beside.filter_map(other => regions[other].district)).keys().sorted()
     names = districts.map(district => copy found.map.names[district])
     var row = area_and_place(found, id) + ["beside {names.join(", ")}"]
-    if thin.has(id) { row.push("thin, so it may hide a border") }
+    if found.thin_gaps.has(id) { row.push("thin, so it may hide a border") }
     rows.push(row)
   }
 

@@ -11,20 +11,21 @@ import ./outlines { Corner, Outlines, Ring }
 // the edge that bent there.
 pub data Shift { to: Corner, distance: Distance }
 
-// `shifts` has each district's greatest, or none if nothing moved.
-pub data Adjusted { map: Outlines, shifts: List<Shift?> }
+// The tolerance is on the map's scale. `shifts` has each district's greatest, or none if nothing
+// moved.
+pub data Adjustment { tolerance: Distance, shifts: List<Shift?> }
 
-pub fn adjust(map: Outlines, tolerance: Distance) -> Adjusted fails Erased {
+pub fn adjust(edit map: Outlines, tolerance: Distance) -> Adjustment fails Erased {
   // Each ring keeps its district, and moves no farther than that district's shift says.
   claim if succeeds {
-    result.map.points == map.points
-      and result.map.rings.size == map.rings.size
-      and result.shifts.size == map.names.size
-      and every i, ring in map.rings {
-        (moved, turns) = (result.map.rings[i], map.straightened(ring))
+    map.points == (old map).points
+      and map.rings.size == (old map).rings.size
+      and result.shifts.size == (old map).names.size
+      and every i, ring in (old map).rings {
+        (moved, turns) = (map.rings[i], (old map).straightened(ring))
         (moved.district, moved.is_hole) == (ring.district, ring.is_hole) and every limit: Distance {
           if is_at_most(result.shifts.get(ring.district) else none, limit) {
-            follows(moved.corners, turns, map.points, limit)
+            follows(moved.corners, turns, (old map).points, limit)
           }
         }
       }
@@ -53,7 +54,8 @@ pub fn adjust(map: Outlines, tolerance: Distance) -> Adjusted fails Erased {
 
   adjusted = Outlines { ..map, rings }
   erasure.check(map, adjusted)
-  Adjusted { map: adjusted, shifts }
+  map = adjusted
+  Adjustment { tolerance, shifts }
 }
 
 // Where nothing moved, that's at most any limit, even zero.

@@ -5,14 +5,16 @@ import ./scribbles
 import ./smudges { corners_of, random_smudge }
 import ./spots { Spot }
 
-fn adjusted(shapes: [Text], halves: Int) -> Adjusted {
-  map = outlines_of(shapes)
-  adjust(map, Number { digits: Integer.from_int(5 * halves), exponent: -1 }.distance(map.scale))
+fn adjusted(shapes: [Text], halves: Int) -> (Outlines, List<Shift?>) {
+  var map = outlines_of(shapes)
+  limit = Number { digits: Integer.from_int(5 * halves), exponent: -1 }.distance(map.scale)
+  adjustment = adjust(edit map, limit)
+  (map, adjustment.shifts)
 }
 
 // Lists a ring's corners from its earliest, as in "0,0 1,0 0,1".
 fn drawn(shapes: [Text], halves: Int, ring: Size) -> Text {
-  map = adjusted(shapes, halves).map
+  (map, _) = adjusted(shapes, halves)
   var corners = copy map.rings[ring].corners[1..]
   from_earliest = corners.split_off(corners.find_min_by(corner => corner) else 0) + corners
   from_earliest.map(corner => "{map.points[corner].x},{map.points[corner].y}").join(" ")
@@ -94,7 +96,7 @@ test "of several erased polygons, the first district's earliest is given" {
 test "the rings and the shifts are the slow model's" (seed: u64) {
   smudge = random_smudge(seed)
   expected = smudge.adjusted()
-  Adjusted { map, shifts } = adjusted(scribbles.written(smudge.shapes), smudge.halves) catch _ {
+  (map, shifts) = adjusted(scribbles.written(smudge.shapes), smudge.halves) catch _ {
     return  // The next test checks these.
   }
 

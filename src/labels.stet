@@ -12,8 +12,13 @@ const largest_size = 20.0
 // A little more than a sans-serif letter's average width, for a font of size 1.
 const letter_width = 0.65
 
-// The heights to try, as shares of the shape's. The middle comes first, and so wins a tie.
-const heights = [0.5, 0.4, 0.6, 0.3, 0.7, 0.2, 0.8, 0.1, 0.9, 0.04, 0.96]
+// Where to look, as shares of the way down a shape or along a list of its spaces. The middle comes
+// first, and so wins a tie.
+const shares = [0.5, 0.4, 0.6, 0.3, 0.7, 0.2, 0.8, 0.1, 0.9, 0.04, 0.96]
+
+// A place has to score this many times as well as the best so far, so that a label leaves the
+// middle of its shape only for a place that's clearly better.
+const clear_lead = 1.05
 
 // Bands are high enough for the smallest text, and so close that any space twice its height has a
 // whole one in it.
@@ -33,33 +38,40 @@ pub fn place(edges: [Edge], letters: Int) -> Label? {
   bottom = (try edges.max_by(edge => edge.0.y)).0.y
   if bottom - top < smallest_size { return none }
 
-  centers = heights.filter_map(share => middle_of_widest_run(edges, top + share * (bottom - top)))
-  if best_of(centers, edges, letters) is some(label) { return label }
+  // Neither search can stand in for the other. The first is quick, keeps a name near the middle,
+  // and often fits it into less than the promised room. But it can miss an arm or a clearing that
+  // lies between its heights, so it's the second that keeps the promise.
+  search_a_few_heights(edges, top, bottom, letters)
+    else search_every_band(edges, top, bottom, letters)
+}
 
-  width = 2.0 * smallest_size * letter_width * F64(max(letters, 1)) - slack
-  spaces = clear_spaces(edges, top, bottom, width)
+fn search_a_few_heights(edges: [Edge], top: F64, bottom: F64, letters: Int) -> Label? {
+  centers = shares.filter_map(share => middle_of_widest_run(edges, top + share * (bottom - top)))
+  best_of(centers, edges, letters)
+}
+
+fn middle_of_widest_run(edges: [Edge], y: F64) -> Vec2<F64>? {
+  crossings = edges
+    .filter(((a, b)) => (a.y <= y) != (b.y <= y))
+    .map(((a, b)) => x_at(a, b, y))
+    .sorted_by(x => x)
+  runs = crossings.chunks(2).map(run => (run[0], run[1]))
+  (start, end) = try runs.max_by(run => run.1 - run.0)
+  vec2((start + end) / 2.0, y)
+}
+
+fn search_every_band(edges: [Edge], top: F64, bottom: F64, letters: Int) -> Label? {
+  spaces = clear_spaces(edges, top, bottom, promised_room(letters) - slack)
   if spaces.is_empty() { return none }
 
-  // Any of them will do, but a few are compared. `best_of` wants more room for a single letter.
-  some_spaces = heights.map(share => spaces[whole_part(share * F64(spaces.size))])
+  // Any of them has room at the smallest size, even if `best_of` wants more. A few are compared.
+  some_spaces = shares.map(share => spaces[whole_part(share * F64(spaces.size))])
   best_of(some_spaces, edges, letters) else Label { center: some_spaces[0], size: smallest_size }
 }
 
-fn best_of(centers: [Vec2<F64>], edges: [Edge], letters: Int) -> Label? {
-  var best: Label? = none, best_score = 0.0
-  for center in centers {
-    size = size_that_fits(edges, center, letter_width * F64(max(letters, 2)))
-
-    // By its size alone, a long name would hug the top or the bottom of any shape that tapers.
-    score = size * size_that_fits(edges, center, 1.0)
-    if size >= smallest_size and score > 1.05 * best_score {
-      best = Label { center, size: min(size, largest_size) }
-      best_score = score
-    }
-  }
-
-  best
-}
+// The width in pixels that's sure to get a name its label. A name that has only zero-width
+// characters counts as one letter, since `obstacles` divides by this.
+fn promised_room(letters: Int) -> F64 { 2.0 * smallest_size * letter_width * F64(max(letters, 1)) }
 
 // Returns the middle of each band's widest clear space, if that's at least `width` wide.
 fn clear_spaces(edges: [Edge], top: F64, bottom: F64, width: F64) -> List<Vec2<F64>> {
@@ -125,14 +137,24 @@ fn x_at(a: Vec2<F64>, b: Vec2<F64>, y: F64) -> F64 { a.x + (b.x - a.x) * (y - a.
 
 fn whole_part(value: F64) -> Int { value.floor().to_int() else panic("the picture is small") }
 
-fn middle_of_widest_run(edges: [Edge], y: F64) -> Vec2<F64>? {
-  crossings = edges
-    .filter(((a, b)) => (a.y <= y) != (b.y <= y))
-    .map(((a, b)) => x_at(a, b, y))
-    .sorted_by(x => x)
-  runs = crossings.chunks(2).map(run => (run[0], run[1]))
-  (start, end) = try runs.max_by(run => run.1 - run.0)
-  vec2((start + end) / 2.0, y)
+// The width that a label's size is chosen by, for a font of size 1. A letter by itself gets the
+// room of two, since one such as W is much wider than the average.
+fn padded_width(letters: Int) -> F64 { letter_width * F64(max(letters, 2)) }
+
+fn best_of(centers: [Vec2<F64>], edges: [Edge], letters: Int) -> Label? {
+  var best: Label? = none, best_score = 0.0
+  for center in centers {
+    size = size_that_fits(edges, center, padded_width(letters))
+
+    // By its size alone, a long name would hug the top or the bottom of any shape that tapers.
+    score = size * size_that_fits(edges, center, 1.0)
+    if size >= smallest_size and score > clear_lead * best_score {
+      best = Label { center, size: min(size, largest_size) }
+      best_score = score
+    }
+  }
+
+  best
 }
 
 // Squeezes the shape sideways until the text is a square, which fits in the circle that reaches the

@@ -3,15 +3,13 @@ import csv
 import unicode
 import ./atlas { Atlas }
 import ./contacts { Pair }
+import ./district_file { BadFile, Directory }
 import ./layout
 import ./outlines { District }
-import ./sheets
 
 // One row of the groups file. A district may be in several groups, as in rival proposals.
 data Row { group: Text, district: Text }
 Row is csv.Csv
-
-pub data BadGroups { reason: Text }
 
 // `parts` are the sets of its districts that shared borders link. Where a member has a detached
 // piece, the group's land may be in more pieces than that.
@@ -20,7 +18,7 @@ pub data Verdict { group: Text, parts: List<List<District>>, pieces_of_land: Siz
 pub fn Verdict.hangs_together(self) -> Bool { @parts.size == 1 }
 
 // Takes CSV with the columns `group` and `district`, and judges the groups in the order they come.
-pub fn check(source: Str, found: Atlas) -> List<Verdict> fails BadGroups {
+pub fn check(source: Str, found: Atlas) -> List<Verdict> fails BadFile {
   claim if read(source, found.map.names) returns proposed {
     succeeds and result.size == proposed.size and every i, entry in proposed.entry_list() {
       result[i].group == entry.key
@@ -29,7 +27,7 @@ pub fn check(source: Str, found: Atlas) -> List<Verdict> fails BadGroups {
   }
 
   // No verdict is given on a file that spells a group's name in two ways.
-  claim if succeeds and sheets.read<Row>(source) returns rows {
+  claim if succeeds and district_file.decode<Row>(source) returns rows {
     every a in rows, b in rows { not look_alike(a.group, b.group) }
   }
 
@@ -107,23 +105,15 @@ proof fn stays_on_one_side(part: [Size], side: [Size], members: Set<Size>, besid
 
 fn read(source: Str, names: [Text]) -> Map<Text, Set<District>> {
   // A file is refused for these faults and no others.
-  claim if sheets.read<Row>(source) returns rows {
+  claim if district_file.decode<Row>(source) returns rows {
     succeeds
       == (not rows.is_empty()
         and (every row in rows { names.has(row.district) and not row.group.is_blank() })
         and every a in rows, b in rows { not look_alike(a.group, b.group) })
   }
 
-  rows = sheets.read<Row>(source) catch e { fail BadGroups { reason: "{e}" } }
-  if rows.is_empty() { fail BadGroups { reason: "there are no groups" } }
-
-  var by_name = Map<Text, District>()
-  for district, name in names {
-    invariant every other: Text { by_name.has(other) == names[..district].has(other) }
-
-    by_name[name] = district
-  }
-
+  rows = district_file.read<Row>(source, "groups")
+  districts = Directory.of(names)
   var groups = Map<Text, Set<District>>(), first_spellings = Map<Text, Text>()
   for done, row in rows {
     invariant every earlier in rows[..done] {
@@ -136,15 +126,14 @@ fn read(source: Str, names: [Text]) -> Map<Text, Set<District>> {
       plain == plain_spelling(name) and any earlier in rows[..done] { earlier.group == name }
     }
 
-    district = by_name.get(row.district)
-      else fail BadGroups { reason: "the map has no district named \"{row.district}\"" }
+    district = districts.find(row.district)
     if row.group.is_blank() {
-      fail BadGroups { reason: "the group of {row.district} is blank" }
+      fail BadFile { reason: "the group of {row.district} is blank" }
     }
 
     first = first_spellings.get_or_insert(plain_spelling(row.group), row.group)
     if first != row.group {
-      fail BadGroups { reason: "\"{first}\" and \"{row.group}\" differ only in spaces or capitals" }
+      fail BadFile { reason: "\"{first}\" and \"{row.group}\" differ only in spaces or capitals" }
     }
 
     groups.get_or_insert(row.group, Set()).add(district)

@@ -33,7 +33,7 @@ test "a group that's linked through a detached piece has its land in two" {
 test "a file that could hide a mistake is refused" {
   source =
     each("", "group,district\n", "group\ng\n", "group,district\ng,Z\n", "group,district\n ,A\n")
-  expect check(source, street()) fails BadGroups { .. }
+  expect check(source, street()) fails BadFile { .. }
 }
 
 // Names that mustn't be taken for each other, however close they are, in small letters and in
@@ -87,7 +87,7 @@ test "a file is refused at the first name that's spelled a second way, and no so
     name = mistyped(small, capitals, edit rng)
     row = "\"{name}\",{found.map.names[rng.below(4)]}\n"
     if spellings.get(meant) is some(first) and first != name {
-      expect check(source + row + "last,A\nLAST,A\n", found) fails BadGroups(bad)
+      expect check(source + row + "last,A\nLAST,A\n", found) fails BadFile(bad)
         and bad.reason == "\"{first}\" and \"{name}\" differ only in spaces or capitals"
     } else {
       spellings[meant] = name

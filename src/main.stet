@@ -4,9 +4,10 @@ import file_details
 import io
 import system
 import ./atlas { Atlas }
+import ./colors_file
+import ./district_file { BadFile }
 import ./geojson
 import ./groups { Verdict }
-import ./listing
 import ./outlines { Number, Outlines }
 import ./picture
 import ./report
@@ -69,18 +70,23 @@ fn build_atlas(take map: Outlines, limit: Number?) -> Atlas {
   atlas.of(map, adjustment) catch e { fail Failure.bad_input(e.reason) }
 }
 
+// Reads the groups file or the colors file. A refusal of its contents names the option.
+fn read_district_file<T: Owned>(
+  option: Str,
+  file: cli.File,
+  parse: fn(Str) -> T fails BadFile,
+) -> T {
+  source = io.read_text(file.path()) catch e { fail Failure.bad_input("{e}") }
+  parse(source) catch e { fail Failure.bad_input("{option}: {e.reason}") }
+}
+
 fn check_groups(file: cli.File?, found: Atlas) -> List<Verdict> {
   named = file else return []
-  source = io.read_text(named.path()) catch e { fail Failure.bad_input("{e}") }
-  groups.check(source, found) catch e { fail Failure.bad_input("--groups: {e.reason}") }
+  read_district_file("--groups", named, source => groups.check(source, found))
 }
 
 fn keep_colors(file: cli.File, edit found: Atlas) {
-  source = io.read_text(file.path()) catch e { fail Failure.bad_input("{e}") }
-  listed = listing.read(source, found.map.names) catch e {
-    fail Failure.bad_input("--colors: {e.reason}")
-  }
-
+  listed = read_district_file("--colors", file, source => colors_file.read(source, found.map.names))
   found.keep_colors(listed) catch clash {
     (first, second) = (found.map.names[clash.pair.0], found.map.names[clash.pair.1])
     fail Failure.bad_input(

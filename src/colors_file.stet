@@ -1,20 +1,18 @@
 // Reads the file that lists districts with the colors that they're to keep.
 import csv
 import ./coloring { Color }
-import ./sheets
+import ./district_file { BadFile, Directory }
 
 // The color is text, since the CSV reader would also take " 7", "07" and "7.0" for a number.
 data Row { district: Text, color: Text }
 Row is csv.Csv
 
-pub data BadColors { reason: Text }
-
 const highest_number = 99
 
 // Takes CSV with the columns `district` and `color`. Returns each district's color, if it's listed.
-pub fn read(source: Str, names: [Text]) -> List<Color?> fails BadColors {
+pub fn read(source: Str, names: [Text]) -> List<Color?> fails BadFile {
   // A file is refused for these faults and no others.
-  claim if sheets.read<Row>(source) returns rows {
+  claim if district_file.decode<Row>(source) returns rows {
     succeeds
       == (not rows.is_empty()
         and (every row in rows {
@@ -24,7 +22,7 @@ pub fn read(source: Str, names: [Text]) -> List<Color?> fails BadColors {
   }
 
   // A district is listed exactly when a row names it, and with that row's color.
-  claim if succeeds and sheets.read<Row>(source) returns rows {
+  claim if succeeds and district_file.decode<Row>(source) returns rows {
     result.size == names.size and every district, name in names {
       (result[district] is not none) == rows.any(row => row.district == name)
         and every row in rows {
@@ -33,19 +31,14 @@ pub fn read(source: Str, names: [Text]) -> List<Color?> fails BadColors {
     }
   }
 
-  rows = sheets.read<Row>(source) catch e { fail BadColors { reason: "{e}" } }
-  if rows.is_empty() { fail BadColors { reason: "there are no rows" } }
-
-  known = Set.of(names)
+  rows = district_file.read<Row>(source, "rows")
+  districts = Directory.of(names)
   var by_name = Map<Text, Color>()
   for row in rows {
-    if not known.has(row.district) {
-      fail BadColors { reason: "the map has no district named \"{row.district}\"" }
-    }
+    _ = districts.find(row.district)  // This refuses one that isn't on the map.
+    if by_name.has(row.district) { fail BadFile { reason: "{row.district} is listed twice" } }
 
-    if by_name.has(row.district) { fail BadColors { reason: "{row.district} is listed twice" } }
-
-    by_name[row.district] = parse_color(row.color) else fail BadColors {
+    by_name[row.district] = parse_color(row.color) else fail BadFile {
       reason: "the color of {row.district} is \"{row.color}\", but must be a whole number "
         + "from 1 to {highest_number}, in digits alone, with no leading zero",
     }

@@ -9,11 +9,11 @@ test "a line break is refused by the line on which its row begins" {
     ("group,district,,\nG,A,,\"\rG,B,,\"\n", 2),
     ("group,district,note\nG,\"North\nEnd\",\nG,\"South\nEnd\",\"\n\"\n", 4),
   )
-  expect read<Row>(source) fails LineBreak(found) and found.line == line
+  expect decode<Row>(source) fails LineBreak(found) and found.line == line
 }
 
 test "the first fault in reading down is the one that's given" {
-  expect read<Row>("group,district\n\"\n\",A\nG\n") fails LineBreak { line: 2 }
-  expect read<Row>("group,district\nG\n\"\n\",A\n") fails csv.ParseError { line: 2, .. }
-  expect read<Row>("Group,district\n\"\n\",A\n") fails csv.RecordError { line: 1, .. }
+  expect decode<Row>("group,district\n\"\n\",A\nG\n") fails LineBreak { line: 2 }
+  expect decode<Row>("group,district\nG\n\"\n\",A\n") fails csv.ParseError { line: 2, .. }
+  expect decode<Row>("Group,district\n\"\n\",A\n") fails csv.RecordError { line: 1, .. }
 }

@@ -17,17 +17,17 @@ test "each number from 1 to 99 is a color" {
 
 test "a color that's written any other way is refused" {
   color = each("", "0", "00", "01", "100", "-1", "+1", " 1", "1 ", "1.0", "1e1", "1_0", "red", "٣")
-  expect read_rows("B,{color}\n") fails BadColors(bad)
+  expect read_rows("B,{color}\n") fails BadFile(bad)
     and bad.reason.starts_with("the color of B is \"{color}\", but must be")
 }
 
 test "a number that's too large for 64 bits doesn't wrap round to a color" {
-  expect read_rows("B,18446744073709551617\n") fails BadColors { .. }
+  expect read_rows("B,18446744073709551617\n") fails BadFile { .. }
 }
 
 test "a file with no rows, or that isn't CSV with both columns, is refused" {
   source = each("", "district,color\n", "district\nA\n", "A,1\n", "district,color\nA,1\nB\n")
-  expect read(source, street) fails BadColors { .. }
+  expect read(source, street) fails BadFile { .. }
 }
 
 test "the first faulty row is the one that's named" {
@@ -40,5 +40,5 @@ test "the first faulty row is the one that's named" {
     ("A,2\nB,1\nB,3\nA,4\n", "B is listed twice"),
     ("A,2\nB,x\nA,2\n", "the color of B"),
   )
-  expect read_rows(rows) fails BadColors(bad) and bad.reason.starts_with(start)
+  expect read_rows(rows) fails BadFile(bad) and bad.reason.starts_with(start)
 }

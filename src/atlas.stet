@@ -1,5 +1,5 @@
 // All that's worked out about one map.
-import ./coloring { Clash, Color }
+import ./coloring { Color, SameColor }
 import ./contacts { Pair }
 import ./enclaves { Surrounders }
 import ./gaps
@@ -96,7 +96,7 @@ pub fn of(take map: Outlines, take adjustment: Adjustment? = none) -> Atlas fail
 }
 
 // Colors the map again, and gives each district that's listed with a color that one.
-pub fn Atlas.keep_colors(edit self, listed: [Color?]) fails Clash {
+pub fn Atlas.keep_colors(edit self, listed: [Color?]) fails SameColor {
   // Each listed district has its listed color, and nothing but the colors changes.
   claim if succeeds {
     listed.size == @colors.size

@@ -95,7 +95,7 @@ test "a district that borders all 99 listed colors gets the next" {
 }
 
 test "of the neighbors that are listed with one color, the lowest pair is refused" {
-  expect recolor([0, 1, 0, 1], [(2, 3), (1, 2), (0, 1)], [4, 2, 2, 2]) fails Clash {
+  expect recolor([0, 1, 0, 1], [(2, 3), (1, 2), (0, 1)], [4, 2, 2, 2]) fails SameColor {
     pair: (1, 2),
     color: 2,
   }
@@ -111,7 +111,7 @@ test "any list is kept, unless it gives two neighbors one color" (
     var longer = copy listed
     longer[district] = Color(kept)
     if pairs.any(((a, b)) => longer[a] == kept and longer[b] == kept) {
-      expect recolor(color(9, pairs), pairs, longer) fails Clash { .. }
+      expect recolor(color(9, pairs), pairs, longer) fails SameColor { .. }
     } else {
       listed = longer
     }

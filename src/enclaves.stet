@@ -38,19 +38,19 @@ pub fn find(plan: Layout, pieces: [List<RegionId>]) -> Surrounders {
   claim result.are_right(plan, pieces)
 
   var explorer = Explorer.new(plan), nest = Nesting.new(plan.regions.size)
-  var of_region = List<Hold?>.filled(plan.regions.size, none)
-  var of_district = List<Hold?>.filled(pieces.size, none)
+  var of_region = List<Candidate?>.filled(plan.regions.size, none)
+  var of_district = List<Candidate?>.filled(pieces.size, none)
   for wall, wall_pieces in pieces {
-    invariant every region, hold in of_region {
-      if hold is some(known) {
+    invariant every region, candidate in of_region {
+      if candidate is some(known) {
         is_shut_in(region, known.wall, plan)
       } else {
         every earlier in 0..wall { not is_shut_in(region, earlier, plan) }
       }
     }
 
-    invariant every district, hold in of_district {
-      if hold is some(known) {
+    invariant every district, candidate in of_district {
+      if candidate is some(known) {
         are_shut_in(pieces[district], known.wall, plan)
       } else {
         every earlier in 0..wall { not are_shut_in(pieces[district], earlier, plan) }
@@ -62,23 +62,23 @@ pub fn find(plan: Layout, pieces: [List<RegionId>]) -> Surrounders {
 
     nest.set_wall(wall_pieces, found, explorer.beside)
     shut_in = found.flat_map(pocket => pocket)
-    hold_all(edit of_region, shut_in, wall, region => nest.count([region]))
+    offer_wall(edit of_region, shut_in, wall, region => nest.count([region]))
 
     // Only a district whose main piece is in a pocket can have them all there.
-    held = led_by(shut_in, plan, pieces).filter(district => {
+    surrounded = led_by(shut_in, plan, pieces).filter(district => {
       pieces[district].all(piece => explorer.status(piece, wall) == :closed)
     })
 
     prove every district in 0..pieces.size {
-      held.has(district) == are_shut_in(pieces[district], wall, plan)
+      surrounded.has(district) == are_shut_in(pieces[district], wall, plan)
     }
 
-    hold_all(edit of_district, held, wall, district => nest.count(pieces[district]))
+    offer_wall(edit of_district, surrounded, wall, district => nest.count(pieces[district]))
   }
 
   Surrounders {
-    of_region: of_region.map(hold => hold?.wall),
-    of_district: of_district.map(hold => hold?.wall),
+    of_region: of_region.map(candidate => candidate?.wall),
+    of_district: of_district.map(candidate => candidate?.wall),
   }
 }
 
@@ -100,20 +100,34 @@ fn led_by(regions: [RegionId], plan: Layout, pieces: [List<RegionId>]) -> List<D
 }
 
 // Notes the wall around each of these regions, or districts, unless a tighter one is known.
-fn hold_all(edit holds: [Hold?], held: [Size], wall: District, room: fn(Size) -> Int) {
-  claim every id, hold in holds { is_updated(hold, (old holds)[id], wall, held.has(id)) }
+fn offer_wall(edit candidates: [Candidate?], ids: [Size], wall: District, room: fn(Size) -> Int) {
+  claim every id, candidate in candidates {
+    is_updated(candidate, (old candidates)[id], wall, ids.has(id))
+  }
 
-  for id in held { tighten(edit holds[id], Hold { wall, room: room(id) }) }
+  for id in ids {
+    tighten(edit candidates[id], Candidate { wall, room: room(id) })
+  }
 }
 
-spec fn is_updated(hold: Hold?, was: Hold?, wall: District, is_held: Bool) -> Bool {
-  if is_held { hold?.wall == wall or (was is not none and hold == was) } else { hold == was }
+spec fn is_updated(
+  candidate: Candidate?,
+  was: Candidate?,
+  wall: District,
+  is_offered: Bool,
+) -> Bool {
+  if is_offered {
+    candidate?.wall == wall or (was is not none and candidate == was)
+  } else {
+    candidate == was
+  }
 }
 
-// `room` counts all that's shut in, so an inner wall leaves less than an outer one.
-data Hold { wall: District, room: Int }
+// A wall that may be the one to name. `room` counts all that's shut in, so an inner wall leaves
+// less than an outer one.
+data Candidate { wall: District, room: Int }
 
-fn tighten(edit tightest: Hold?, hold: Hold) {
-  if tightest is some(known) and known.room <= hold.room { return }
-  tightest = hold
+fn tighten(edit tightest: Candidate?, candidate: Candidate) {
+  if tightest is some(known) and known.room <= candidate.room { return }
+  tightest = candidate
 }

@@ -87,10 +87,10 @@ fn check_groups(file: cli.File?, found: Atlas) -> List<Verdict> {
 
 fn keep_colors(file: cli.File, edit found: Atlas) {
   listed = read_district_file("--colors", file, source => colors_file.read(source, found.map.names))
-  found.keep_colors(listed) catch clash {
-    (first, second) = (found.map.names[clash.pair.0], found.map.names[clash.pair.1])
+  found.keep_colors(listed) catch same {
+    (first, second) = (found.map.names[same.pair.0], found.map.names[same.pair.1])
     fail Failure.bad_input(
-      "--colors: {first} and {second} are neighbors, so they can't both have color {clash.color + 1}"
+      "--colors: {first} and {second} are neighbors, so they can't both have color {same.color + 1}"
     )
   }
 }

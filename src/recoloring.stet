@@ -8,15 +8,15 @@ part of coloring
 const oustings_per_district = 5000
 
 // Two neighbors that are listed with the same color.
-pub data Clash { pair: Pair, color: Color }
+pub data SameColor { pair: Pair, color: Color }
 
-// `usual` has the colors that the map gets with no list. Of several clashes, this fails with the
-// lowest pair.
-pub fn recolor(usual: [Color], pairs: [Pair], listed: [Color?]) -> List<Color> fails Clash {
+// `usual` has the colors that the map gets with no list. Of several pairs that are listed with
+// one color, this fails with the lowest.
+pub fn recolor(usual: [Color], pairs: [Pair], listed: [Color?]) -> List<Color> fails SameColor {
   require listed.size == usual.size
-  claim fails == pairs.any(pair => is_clash(pair, listed))
-  claim if fails Clash(clash) {
-    pairs.has(clash.pair) and is_clash(clash.pair, listed) and listed[clash.pair.0] == clash.color
+  claim fails == pairs.any(pair => has_same_color(pair, listed))
+  claim if fails SameColor(same) {
+    pairs.has(same.pair) and has_same_color(same.pair, listed) and listed[same.pair.0] == same.color
   }
 
   claim if succeeds {
@@ -27,9 +27,9 @@ pub fn recolor(usual: [Color], pairs: [Pair], listed: [Color?]) -> List<Color> f
       }
   }
 
-  clashes = pairs.filter(((a, b)) => listed[a] is not none and listed[a] == listed[b])
-  if clashes.min() is some(pair) {
-    fail Clash { pair, color: listed[pair.0] else panic("both are listed") }
+  same_pairs = pairs.filter(((a, b)) => listed[a] is not none and listed[a] == listed[b])
+  if same_pairs.min() is some(pair) {
+    fail SameColor { pair, color: listed[pair.0] else panic("both are listed") }
   }
 
   // The listed colors come first, and then those that are brought in.
@@ -53,7 +53,7 @@ pub fn recolor(usual: [Color], pairs: [Pair], listed: [Color?]) -> List<Color> f
   painting.colors.map(painted => painted else panic("every district was filled in"))
 }
 
-spec fn is_clash(pair: Pair, listed: [Color?]) -> Bool {
+spec fn has_same_color(pair: Pair, listed: [Color?]) -> Bool {
   listed.get(pair.0) is some(some(kept)) and listed.get(pair.1) is some(other) and other == kept
 }
 
@@ -80,7 +80,7 @@ fn Painting.starting_from(
   listed: [Color?],
   palette: [Color],
 ) -> Painting {
-  proved require listed.size == usual.size and not pairs.any(pair => is_clash(pair, listed))
+  proved require listed.size == usual.size and not pairs.any(pair => has_same_color(pair, listed))
   claim result.keeps(listed) and result.has_pairs(pairs)
 
   var painting = Painting.new(usual.size, pairs)
@@ -174,7 +174,7 @@ fn fill_in(edit painting: Painting, palette: [Color], listed: [Color?], steps: I
   not painting.colors.has(none)
 }
 
-// Of the colors that no neighbor is listed with, returns one whose holders weigh the least.
+// Of the colors that no neighbor is listed with, returns one whose users weigh the least.
 fn Painting.easiest_to_take(
   self,
   district: District,

@@ -78,7 +78,7 @@ test "the report lists a mosaic's corner contacts, each at its first point" (see
 test "the report lists a mosaic's enclaves and detached pieces" (seed: u64) {
   model = either_mosaic(seed)
   regions = model.regions()
-  var enclaves = List<Text>(), ranked = List<Text>(), held = List<Text>()
+  var enclaves = List<Text>(), ranked = List<Text>(), walled = List<Text>()
   for name in model.names() {
     pieces = model
       .pieces(tile => tile.owner == name)
@@ -91,7 +91,7 @@ test "the report lists a mosaic's enclaves and detached pieces" (seed: u64) {
     for i, piece in pieces {
       ranked.push("{name} {if i == 0 { "main" } else { "detached" }} {located(model, piece)}")
       wall = model.tightest_wall(name, [copy piece], regions) else continue
-      held.push("{name} {located(model, piece)} inside {wall}")
+      walled.push("{name} {located(model, piece)} inside {wall}")
     }
   }
 
@@ -102,7 +102,7 @@ test "the report lists a mosaic's enclaves and detached pieces" (seed: u64) {
   rows = rows_under("Districts with", report)
   expect rows.map(row => copy row.cut_text(" inside").0) == ranked
   unranked = rows.map(row => row.replace(" main", "").replace(" detached", ""))
-  expect unranked.filter(row => row.contains("inside")).sorted() == held.sorted()
+  expect unranked.filter(row => row.contains("inside")).sorted() == walled.sorted()
 }
 
 test "the report lists a mosaic's gaps, with the districts beside each" (seed: u64) {

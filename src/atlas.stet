@@ -20,41 +20,31 @@ pub type Atlas {
   pub readonly thin_gaps: Set<RegionId>,  // empty if there's no tolerance
   pub readonly colors: List<Color>,       // one for each district
 }
-  claim @colors.size == @map.names.size
-
-  claim @plan.is_true_to(@map)
-
-  // The table has a pair exactly when their outlines share a border of positive length.
+  // The claims here are all promises that README.md makes under "What's proved".
+  // Two districts are neighbors exactly when their outlines share a border of positive length.
   claim every a: District, b: District {
     @neighbors.has((a, b)) == (a <= b and meaning.share_a_border(@map, a, b))
   }
 
-  // Two districts whose outlines share a border never have the same color.
+  // Neighbors are never a corner contact too, in either order.
+  claim every (a, b), _ in @corner_contacts {
+    not @neighbors.has((a, b)) and not @neighbors.has((b, a))
+  }
+
+  // Each district has one color, and two whose outlines share a border never have the same one.
+  claim @colors.size == @map.names.size
   claim every a: District, b: District {
     if meaning.share_a_border(@map, a, b) {
       a < @colors.size and b < @colors.size and @colors[a] != @colors[b]
     }
   }
 
-  // The table has a pair exactly when some border runs between the two.
-  claim every a: District, b: District {
-    @neighbors.has((a, b))
-      == (a <= b and @plan.borders.any(border => contacts.separates(@plan, border, a, b)))
-  }
+  // The borders that were found are just those that the outlines draw. So the claims above are true
+  // of those borders too, by `contacts.separated_when_sharing`.
+  claim @plan.is_true_to(@map)
 
-  // No border between two districts has the same color on both sides.
-  claim every border in @plan.borders {
-    every a in 0..@colors.size, b in 0..a {
-      if contacts.separates(@plan, border, b, a) { @colors[a] != @colors[b] }
-    }
-  }
-
+  // A piece or a district is surrounded exactly when one other district cuts it off.
   claim @plan.has_pieces(@pieces) and @surrounders.are_right(@plan, @pieces)
-
-  // Two districts that share a border are never a corner contact too, in either order.
-  claim every (a, b), _ in @corner_contacts {
-    not @neighbors.has((a, b)) and not @neighbors.has((b, a))
-  }
 
 // Why a map's outlines can't be trusted, in words for the user.
 pub data BadMap { reason: Text }

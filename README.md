@@ -1,15 +1,21 @@
 # Who Borders Whom
 
-`borders` reads district outlines whose corners needn't match, and finds which districts really
-share a border. It lists corner contacts, enclaves, detached pieces and gaps, checks whether
-proposed groups hang together, and draws a map in few colors on which neighbors differ.
+`borders` is a command for anyone who receives district outlines and needs to know which districts
+really share a border, even where one long edge runs beside several short ones. It also lists corner
+contacts, enclaves, detached pieces and gaps, checks whether proposed groups of districts hang
+together, and draws a map in few colors on which neighbors differ.
+
+**If your map's coordinates were rounded, as an export's usually are, read
+[Rounded maps](#rounded-maps) and [Thin gaps](#thin-gaps) before you trust an answer.**
 
 ## Running it
 
-    stet build    # writes tmp/main
+Build the program, which writes tmp/main, and run it on the example county:
+
+    stet build
     tmp/main example/county.geojson --groups example/groups.csv --table tmp/neighbors.csv --map tmp/county.svg
 
-That prints:
+That saves the neighbor table and the picture, and prints this report:
 
     8 districts, 13 pairs of neighbors, 4 colors
 
@@ -45,235 +51,127 @@ That prints:
 
 | Argument | Meaning |
 |-|-|
-| `OUTLINES` | A GeoJSON FeatureCollection of Polygons and MultiPolygons, or `-` for standard input |
-| `--name PROPERTY` | The property that names each district, `name` by default. Features with the same name are one district |
-| `--tolerance D` | First makes corners and edges meet if they're within the distance D, for [a rounded map](#rounded-maps) |
-| `--groups FILE` | Checks the groups in a CSV file with the columns `group` and `district` |
-| `--colors FILE` | Gives districts [the colors that they had](#keeping-colors), from a CSV file with the columns `district` and `color` |
-| `--table FILE` | Saves the neighbor table as CSV: `district,neighbor,shared_length`, with each pair both ways round |
-| `--map FILE` | Saves the colored map as SVG |
+| `OUTLINES` | Reads a GeoJSON FeatureCollection of Polygons and MultiPolygons, or standard input for `-`. |
+| `--name PROPERTY` | Takes each district's name from this property, which is `name` by default. Features with the same name are one district. |
+| `--tolerance D` | First makes corners and edges meet if they're within the distance D, for [a rounded map](#rounded-maps). |
+| `--groups FILE` | Checks the groups in a CSV file with the columns `group` and `district`. |
+| `--colors FILE` | Gives districts [the colors that they had](#keeping-colors), from a CSV file with the columns `district` and `color`. |
+| `--table FILE` | Saves the neighbor table as CSV, with the columns `district`, `neighbor` and `shared_length`, and each pair both ways round. |
+| `--map FILE` | Saves the colored map as SVG, with a name on each piece that has room for it. |
 
-It exits with 0, with 1 if a group falls apart (as one does above), with 2 for bad input or
-arguments, and with 3 if an output can't be written. An option that's given twice is refused, even
-with the same value.
-
-A groups or colors file is refused if any cell but a district's name has a line break. To CSV, two
-ditto marks (`"`) are the ends of one such cell, which would hide the rows between them. The message
-gives the line on which the row begins:
-
-    borders: --groups: a cell has a line break, on line 3
-
-A groups file is refused if two group names differ only in spaces or capitals, since they may have
-been meant as one group:
-
-    borders: --groups: "Center" and "Center " differ only in spaces or capitals
-
-That covers white space at a name's ends and the length or kind of each run of it inside, including
-tabs and no-break spaces, and capitals outside English, such as Î for î. Nothing else makes names
-look alike, so any other slip makes a second group: "North East" and "Northeast" are two groups, and
-so are "1" and "01". So are names that differ in a zero-width character or in how an accent was
-typed, or where a capital depends on the language, as with SS for ß or the Turkish İ for i. A name
-that's written the same way in every row is shown as it's written. Districts' names match exactly.
-
-Without `--tolerance`, coordinates are used exactly as they're written. A map whose outlines overlap
-is refused, with the place of one overlap. If two districts that you expected to be neighbors aren't,
-a corner may have been rounded off a slanted edge. The report lists the sliver between them as a
-gap, but not if it opens onto the outside of the map, and one that opens onto a lake is part of it.
-
-If several districts surround a piece or a whole district, the report names the one that shuts in
-the fewest pieces and gaps with it, and then the first by name. What's shut in is all that can be
-reached from it without entering that district, and all that this encloses, even that district's own
-pieces. Each counts once.
-
-The picture's longer side is 1,000 pixels, and its names are 7 to 20 pixels high. A piece is always
-labeled if it holds an upright rectangle twice as wide and twice as high as its name needs at 7
-pixels. That's **14 pixels high, and 9.1 wide for each letter,** so 27.3 by 14 for "Elm". A wide
-character, as in Chinese, counts as two letters. A piece with less room may get no label.
+The command exits with 0 if all is well, with 1 if a group falls apart (as one does above), with 2 if
+it refuses its input or its arguments, and with 3 if an output can't be written. A refusal says what
+to mend. For a map whose outlines overlap, it gives the place of one overlap.
 
 The map is taken to be flat, so lengths and areas are in the file's own unit. Project longitudes and
 latitudes first if those or the picture's proportions matter.
 
-A file of 110 MB with 111,000 districts took 10 seconds and 900 MB of memory, on four cores. Two odd
-kinds of map take time that grows with the square of their size: 100,000 strips stacked from south
-to north took up to 22 seconds, and 20,000 districts nested inside each other took 8.
+[NOTES.md](NOTES.md) has the exact rules, such as which files are refused and how ties are settled.
 
 ## Rounded maps
 
-An export rounds every corner, so one in the middle of a slanted edge falls a hair off it. That's
-why example/rounded.geojson, which has six decimal places, is refused for an overlap. Give it a
-tolerance, as a distance in the file's own unit:
+Without `--tolerance`, coordinates are used exactly as they're written. But an export rounds every
+corner, so one in the middle of a slanted edge falls a hair off it. That either makes an overlap,
+which is refused, or leaves a sliver between two districts, **which then aren't found to be
+neighbors.**
+
+A tolerance first merges the corners that are within a distance D of each other, and bends each edge
+through the corners that are within D of it. Everything else is worked out from the result. For
+example, example/rounded.geojson has six decimal places, and is refused unless you run:
 
     tmp/main example/rounded.geojson --tolerance 0.000002
 
-That prints:
-
-    3 districts, 3 pairs of neighbors, 3 colors
-
-    Neighbors, with the length of each shared border:
-      Hillside  color 2  Market (2.10819), Quay (1.05409)
-      Market    color 1  Hillside (2.10819), Quay (0.666667)
-      Quay      color 3  Hillside (1.05409), Market (0.666667)
-
-    Touching only at corners: none
-
-    Surrounded by another district: none
-
-    Districts with detached pieces: none
-
-    Gaps that no district covers: none
+The report then ends with each district that moved, how far and where:
 
     Adjusted within the tolerance:
       Hillside  by up to 3.16228e-07  at (2, 0.666667)
 
-**To choose D, start with two units of the last decimal place:** 0.000002, or 2e-6, for six places.
-That served for all of 60 rounded maps, of 12 to 300 precincts. D has to be above zero, and is
-written like a coordinate, so write 0.5 and not .5.
+**To choose D, start with two units of the last decimal place,** which is 0.000002, or 2e-6, for six
+places. Keep it well below the map's finest real detail. **Borders, necks and channels about as
+small as D may close up,** and so may an empty hole. Two neighbors may then touch only at a corner, a
+district may fall into two pieces, or two that faced each other across a channel may become
+neighbors. Detail that fine may also get the map refused, for an overlap that remains or arises, or
+because a whole polygon would lose its land.
 
-The outlines are adjusted once, holes included, and everything else is worked out from the result.
-Only points where a ring turns count as corners, and "within" includes D itself.
-
-1. Corners merge. Going from west to east, and then from south to north, one that's within D of an
-   earlier corner that stayed moves to the nearest such.
-2. Edges bend. Each goes by way of the corners that stayed and are within D of it, apart from those
-   whose nearest point on it is an end.
-
-The report lists each district that moved, with the farthest that one of its corners moved or one
-of its edges bent, and the corner that it went to.
-
-Keep D well below the map's finest real detail. **Borders, necks and channels about as small as D
-may close up,** and so may an empty hole. Two neighbors may then touch only at a corner, a district
-may fall into two pieces, or two that faced each other across a channel may become neighbors.
-**Detail that fine may also get the map refused,** for an overlap that remains or arises, or because
-a whole polygon would lose its land:
-
-    borders: --tolerance would erase a piece of B at (6, 0)
+## Thin gaps
 
 **A tolerance can also lose a border that's much longer than D,** where two corners are a few times D
-apart. That leaves a sliver between the two districts, so the report warns of each gap whose area is
-at most D times half its perimeter, counting the shores of any islands in it:
+apart. That leaves a sliver between the two districts, so with `--tolerance` the report warns of each
+thin gap:
 
     area 4.73e-10  at (-87.678531, 41.88914)  beside A, B, C  thin, so it may hide a border
 
-The districts beside such a gap may really be neighbors, so don't yet trust their colors or their
-groups' verdicts, even with exit code 0. Run it again with a D that's a little larger or smaller,
+The districts beside such a gap may really be neighbors, so **don't yet trust their colors or their
+groups' verdicts, even with exit code 0.** Run it again with a D that's a little larger or smaller,
 such as 3e-6 or 1.5e-6 in place of 2e-6, and see whether the gap closes. If it doesn't, export the
-map with more decimal places, or look at that place and mend the outlines. **A sliver that opens onto
-the outside of the map or onto a lake isn't caught,** since it's no gap of its own.
+map with more decimal places, or look at that place and mend the outlines.
 
-A rounded wall of 102,400 districts took 2 seconds. A tolerance about doubles a run's time, as for
-100,000 districts with 48 corners each, which took 20 seconds in place of 9. Very long slanted edges
-that lie close together cost more: 100,000 such strips, each millions of times as long as it's wide,
-took 30 seconds in place of 5.
+Without a tolerance, a sliver is listed as an ordinary gap, with no warning. **A sliver that opens
+onto the outside of the map or onto a lake is never caught,** since it's no gap of its own.
 
 ## Keeping colors
 
 The colors start afresh on each run, so a small redrawing can change most of them. To keep them, list
 some or all of the districts with the numbers that the last report showed, as example/colors.csv does:
 
-    district,color
-    Abbey,1
-    Old Mill,2
-    Harbor,3
-    Midtown,7
-    Northmoor,2
-
-Then run:
-
     tmp/main example/county.geojson --colors example/colors.csv --map tmp/county.svg
 
-The report begins:
+A color is a whole number from 1 to 99, and a number always has the same fill in the picture. If the
+file gives two neighbors the same color, as it may once a redrawing has brought them together, it's
+refused. Take one of the two out of the file.
 
-    8 districts, 13 pairs of neighbors, 4 colors
+Keeping colors can cost an extra one, since a new district may border all of the old colors, and
+since the search doesn't promise the fewest. It often helps to leave a redrawn district's neighbors
+out of the file too.
 
-    Neighbors, with the length of each shared border:
-      Abbey      color 1  Northmoor (11.6323)
-      Eastgate   color 1  Harbor (9.05539), Midtown (6.57647), Northmoor (6.08276)
-      Harbor     color 3  Eastgate (9.05539), Midtown (1), Northmoor (9.56155), Old Mill (3.16228)
-      Midtown    color 7  Eastgate (6.57647), Harbor (1), Northmoor (9.12414), Old Mill (4), Westfield (5.09902)
-      Northmoor  color 2  Abbey (11.6323), Eastgate (6.08276), Harbor (9.56155), Midtown (9.12414), Westfield (6.08276)
-      Old Mill   color 2  Harbor (3.16228), Midtown (4), Southbank (5.09902)
-      Southbank  color 3  Old Mill (5.09902), Westfield (6.08276)
-      Westfield  color 1  Midtown (5.09902), Northmoor (6.08276), Southbank (6.08276)
+## Large maps
 
-A color is a whole number from 1 to 99, in digits alone, with no leading zero, and a number always
-has the same fill in the picture. The districts that aren't listed reuse the file's numbers if the
-search finds a way. Any others that it brings in are the lowest that the file doesn't use.
+On four cores, a file of 110 MB with 111,000 districts took 10 seconds and 900 MB of memory. A
+tolerance about doubles a run's time, and `--colors` added up to 6 seconds on maps of that size.
 
-The file is refused if it has no rows, a district that isn't on the map or is listed twice, or a
-color that's written any other way. **It's also refused if it gives two neighbors the same color,**
-as it may once a redrawing has brought them together. Take one of the two out of the file:
-
-    borders: --colors: Abbey and Northmoor are neighbors, so they can't both have color 1
-
-**Keeping colors can cost an extra one,** since a new district may border all of the old colors. When
-one precinct of about 300 was split and all the others were listed, 37 maps in 100 needed a fifth
-color. Leaving its neighbors out of the file too brought that down to 20.
-
-In those runs no fifth color could have been avoided, but the search doesn't promise the fewest.
-With only a scattered 10% to 50% of the districts listed, it sometimes gave a few of them a fifth
-color where four would do: in about 1 run in 100 on 300 districts, and in most runs on 100,000. On
-maps that large, the option added up to 6 seconds.
+A few odd kinds of map are slower, and their time can grow with the square of their size. It took up
+to 22 seconds for 100,000 strips stacked from south to north, 30 for as many long slanted ones with a
+tolerance, and 8 for 20,000 districts nested inside each other.
 
 ## What's proved
 
-The proofs start from the outlines as they've been read, and end at what's been found about the
-map. Reading the files, passing each option on to the step that uses it, and writing the report,
-the table and the picture are only tested.
-
+The proofs start from the outlines as they've been read, and end at what's been found about the map.
 Two districts "share a border" if their edges run along the same part of a line, with their land on
-opposite sides (src/meaning.stet). With `--tolerance`, the rules below are about the adjusted
-outlines. **Those may have other neighbors than the map had before it was rounded:** two corners
-that are a few times D apart can cost a much longer border beside them.
+opposite sides (src/meaning.stet). With `--tolerance`, the proofs are about the adjusted outlines,
+**which may have other neighbors than the map had before it was rounded.**
 
-For every map that's answered:
+For every map that's answered, these are proved:
 
 - Two districts are found to be neighbors exactly when their outlines share a border of positive
   length, wherever their corners are. Such a pair is never also recorded as a corner contact.
 - Each district gets one color number, and two that share a border never get the same one.
 - Every border that's found has a length, and has the districts on each side that the outlines put
   there. No part of an outline is missed, except where it has the same thing on both sides.
-- A group is judged to hang together exactly when shared borders link all of its members, through
-  members alone. Gathering each group's members from the file's rows is only tested.
 - A piece or a whole district is recorded as surrounded exactly when one other district cuts it off
   from the outside, and the district that's named does. Dividing the map into pieces and gaps,
   which this rests on, is only tested.
 
-With `--colors`, all of that still holds, and:
+These are proved about the options:
 
-- Once the file has been read as CSV, its rows are refused exactly when there are none, or one has a
-  district that isn't on the map, a repeated district or a faulty color. Which colors are faulty,
-  and which number a color's digits stand for, are only tested.
-- Sound rows are still refused if they give one color to two neighbors, and only then.
-- Otherwise each listed district gets its row's color, and nothing but the colors changes.
+- A group is judged to hang together exactly when shared borders link all of its members, through
+  members alone. Gathering each group's members from the file's rows is only tested.
+- Once a groups file has been read as CSV, it's refused exactly when it has no rows, a blank group, a
+  district that isn't on the map or two group names that look alike. Which names look alike is only
+  tested.
+- Once a colors file has been read as CSV, it's refused exactly when it has no rows, a district that
+  isn't on the map, a repeated district, a faulty color or one color for two neighbors. Otherwise
+  each listed district gets its row's color, and nothing but the colors changes. Which colors are
+  faulty, and which number a color's digits stand for, are only tested.
+- With `--tolerance D`, no district is recorded as moving more than D, and none moves more than is
+  recorded for it. That is, each new edge lies within that distance of an old edge of its ring, and
+  each old corner is within it of a new corner. Finding the corners where a ring turns and
+  converting D to the map's scale are only tested. So is that the new edges still go all the way
+  round the ring, and that everything that should move does.
+- A run that's refused for its input or its arguments never saves the table or the picture.
 
-With `--tolerance D`, if the run isn't refused:
-
-- No district is recorded as moving more than D, and none moves more than is recorded for it, which
-  is zero if it isn't listed. That is, each new edge lies within that distance of an old edge of its
-  ring, and each old corner is within it of a new corner.
-- The rest is only tested: finding the corners where a ring turns, converting D to the map's scale,
-  that the new edges still go all the way round the ring, and that everything that should move does.
-
-On the way there:
-
-- The test of which side of a line a point is on is exact, for numbers of any size.
-- Two edges are grouped together exactly when they lie on one line.
-- No stretch of border along a line ends at a corner where nothing changes.
-- Matching the edges on a line refuses a map only where two of them have their land on the same
-  side.
-
-Once a groups file has been read as CSV, no verdict is given if two of its group names look alike.
-It's refused exactly when it has such names, no rows, a blank group or a district that isn't on the
-map. Which names look alike is only tested.
-
-And a run that's refused for its input or its arguments never saves the table or the picture.
-
-No proof says that a good map is answered, or that the program doesn't panic.
-
-## What's checked on every run
-
-The geometry of the sweep, which cuts the borders where they meet and finds the regions between
-them, isn't proved. The proofs above rest on these checks, and the program panics if one fails:
+No proof says that a good map is answered, or that the program doesn't panic. Nor is the geometry of
+the sweep proved, which cuts the borders where they meet and finds the regions between them. The
+proofs above rest on three checks that are made on every run, and the program panics if one fails:
 
 - The corners are numbered in their order from west to east, with none twice.
 - Each cut is within the border that it cuts, and the sweep finishes every border.
@@ -283,30 +181,25 @@ them, isn't proved. The proofs above rest on these checks, and the program panic
 
 The rest is tested, mostly against slow models on random maps, and on a wall of 100,000 districts:
 
-- Reading the files, and that a line break in a cell is refused, so that no row is hidden.
-- That a map is refused exactly when its outlines overlap or cross themselves, at a place where they
-  do, and with the names of the districts at fault.
-- That extra corners along straight edges, spikes with no width and the order of the features leave
-  the report, the picture or the refusal the same, byte for byte.
-- That a tolerance merges and bends just as described, gives each district's figure and place, and
-  leaves a result that extra corners, spikes and the order of the features don't change.
-- That a gap gets the warning exactly when it's thin.
-- That a run is refused if a polygon's land would vanish, and which polygon is named.
-- That each region is one whole piece or gap, which piece is the main one, and all lengths, areas
-  and corner contacts.
-- Which of several surrounding districts is named, and that it's never the outer of two rings around
-  a piece.
-- That group names look alike exactly when they differ only in spaces or capitals, and which two a
-  refusal gives.
-- The parts that are listed for a group that falls apart, and the number of pieces of its land.
-- That the report, the table, the picture and the exit code show what was found, with one fill for
-  all of a district's pieces and a different fill for each color number.
-- That a piece with room for its name is labeled, and that a label is inside its piece. That takes a
-  letter to be 0.65 as wide as it's high, since the viewer chooses the font.
-- That `--colors` reuses the file's numbers and then brings in the lowest others, that the order of
-  its rows changes no answer, and which row or which two neighbors a refusal names.
-- That an option that's given twice is refused.
-- That an output never replaces an input or the other output. An input that comes through a pipe
-  has no name, and so isn't protected.
-- That the colors are few. The tested maps of one-piece districts take at most four, but the search
-  doesn't promise the fewest, and districts in several pieces or with listed colors can need more.
+- The files are read with no row hidden, each option reaches the step that uses it, and an option
+  that's given twice is refused.
+- A map is refused exactly when its outlines overlap or cross themselves, at a place where they do,
+  and with the names of the districts at fault.
+- Extra corners along straight edges, spikes with no width and the order of the features leave the
+  report, the picture or the refusal the same, byte for byte, with or without a tolerance.
+- The pieces, gaps, lengths, areas and corner contacts are right. So are the main piece, the choice
+  among several surrounding districts, and the parts and pieces of land that a group is in.
+- A tolerance merges and bends just as NOTES.md says, gives each district's figure and place, refuses
+  to erase a polygon, and warns of a gap exactly when it's thin.
+- A refusal of a groups or colors file names the first fault.
+- The colors are few. The tested maps of one-piece districts take at most four, but districts in
+  several pieces can need more. `--colors` reuses the file's numbers before it brings in the lowest
+  others, whatever the order of its rows.
+- The report, the table, the picture and the exit code show what was found, with one fill for all of
+  a district's pieces and a different fill for each color number.
+- A piece with room for its name is labeled, and a label is inside its piece. That takes a letter to
+  be 0.65 as wide as it's high, since the viewer chooses the font.
+- An output never replaces an input or the other output. An input that comes through a pipe has no
+  name, and so isn't protected.
+
+`stet prove --thorough` checks the proofs, and `stet test --thorough --scripts` runs all the tests.

@@ -1,6 +1,6 @@
 // Maps whose corners are a little off, and a slow model of adjusting them that shares nothing with
-// the program. It follows the two steps under "Rounded maps" in README.md, with the ties that
-// NOTES.md gives, and compares everything with everything.
+// the program. It follows the rules under "The tolerance" in NOTES.md, and compares everything
+// with everything.
 import random { Rng }
 import ./mosaic { Shape, random_mosaic }
 import ./scribbles

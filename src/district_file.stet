@@ -58,11 +58,7 @@ pub fn Directory.of(names: [Text]) -> Directory {
   claim every name: Text { result.by_name.has(name) == names.has(name) }
 
   var by_name = Map<Text, District>()
-  for district, name in names {
-    invariant every other: Text { by_name.has(other) == names[..district].has(other) }
-
-    by_name[name] = district
-  }
+  for district, name in names { by_name[name] = district }
 
   Directory { by_name }
 }

@@ -163,10 +163,10 @@ These are proved about the options:
   each listed district gets its row's color, and nothing but the colors changes. Which colors are
   faulty, and which number a color's digits stand for, are only tested.
 - With `--tolerance D`, no district is recorded as moving more than D, and none moves more than is
-  recorded for it. That is, each new edge lies within that distance of an old edge of its ring, and
-  each old corner is within it of a new corner. Finding the corners where a ring turns and
-  converting D to the map's scale are only tested. So is that the new edges still go all the way
-  round the ring, and that everything that should move does.
+  recorded for it, which is zero if it isn't listed. That is, each new edge lies within that distance
+  of an old edge of its ring, and each old corner is within it of a new corner. Finding the corners
+  where a ring turns and converting D to the map's scale are only tested. So is that the new edges
+  still go all the way round the ring, and that everything that should move does.
 - A run that's refused for its input or its arguments never saves the table or the picture.
 
 No proof says that a good map is answered, or that the program doesn't panic. Nor is the geometry of

@@ -9,6 +9,7 @@ import ./outlines { Corner, District, Outlines }
 import ./stretches { Overlap }
 import ./tolerance { Adjustment }
 
+// Each of its claims is a promise that README.md makes under "What's proved".
 pub type Atlas {
   pub readonly map: Outlines,
   pub readonly adjustment: Adjustment?,  // how the map was adjusted, if there's a tolerance
@@ -20,7 +21,6 @@ pub type Atlas {
   pub readonly thin_gaps: Set<RegionId>,  // empty if there's no tolerance
   pub readonly colors: List<Color>,       // one for each district
 }
-  // The claims here are all promises that README.md makes under "What's proved".
   // Two districts are neighbors exactly when their outlines share a border of positive length.
   claim every a: District, b: District {
     @neighbors.has((a, b)) == (a <= b and meaning.share_a_border(@map, a, b))
